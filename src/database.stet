@@ -1,0 +1,31 @@
+// The tables, against which every statement in the program is checked.
+import server/db
+import server/idempotency_sql
+import server/members_sql
+import server/session_sql
+
+// The people who log in: the installer and the technicians.
+pub const accounts: members_sql.Accounts = members_sql.Accounts {}
+
+pub type Migrations {}
+
+// At startup the server runs any of these that it hasn't run before. To change a table, add a step
+// at the end, and never edit one that has run.
+pub Migrations is db.Schema {
+  steps = [
+    db.app_id("9c3960bc7a53efa0"),
+    members_sql.create_table,
+    session_sql.create_table,
+    idempotency_sql.create_table,
+    db.step(
+      "create_device",
+      """
+        create table device (
+          id bigserial primary key,
+          name text not null unique,
+          kind text not null check (kind in ('source', 'monitor')));
+        create index device_by_kind on device (kind, id)
+        """,
+    ),
+  ]
+}

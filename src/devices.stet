@@ -1,0 +1,42 @@
+// The installer enrolls the venue's sources and monitors.
+import error
+import json { Json }
+import sql { Row }
+import server/db { Tx }
+import server/http { Created }
+import server/row
+import server/row_ids { Id }
+import server/verbs { Verbs }
+import ./access { Devices, Installer }
+
+pub fn add_routes(edit router: http.Router<Text>) { router.change("POST /devices", enroll) }
+
+pub const max_of_each_kind = 2_000
+
+pub type Kind = source | monitor
+pub Kind is Json
+pub Kind is Row
+
+type Name = Text where 1 <= it.char_count() <= 100
+
+data NewDevice is Json { name: Name, kind: Kind }
+data Enrolled is Json, Row { id: Id<Devices>, name: Text, kind: Kind }
+
+fn enroll(installer: Installer, edit tx: Tx, new: NewDevice) -> Created<Enrolled> {
+  devices = access.devices_to_manage(installer)
+  count = row.required(tx.one<Int>("select count(*) from {devices} where kind = {new.kind}"))
+  if count >= max_of_each_kind {
+    fail error.conflict(
+      "a venue can have {max_of_each_kind} of each kind",
+      code: "too_many_devices",
+    )
+  }
+
+  Created(
+    tx.execute_one<Enrolled>("""
+      insert into {devices} (name, kind) values ({new.name}, {new.kind})
+      on conflict (name) do nothing returning *
+      """)
+      else fail error.conflict("another device has that name", code: "name_taken")
+  )
+}

@@ -1,0 +1,30 @@
+import tasks
+import server/scenarios { anonymous }
+import ./main { log_in, with_rows, with_server }
+
+with scenarios
+
+test "the installer enrolls devices, each under a name of its own" {
+  with_server(() => {
+    installer = log_in("installer")
+    expect main.enroll(installer, "Stage", "source").body
+      == `{"id":1,"name":"Stage","kind":"source"}`
+    expect main.enroll(installer, "Stage", "monitor").contains("name_taken")
+    expect main.enroll(installer, "", "monitor").status() == 400
+    expect main.enroll(installer, "Foyer", "toaster").status() == 400
+    expect main.enroll(anonymous(), "Foyer", "monitor").status() == 401
+  })
+}
+
+test "of three enrollments at once, only one gets the last place" {
+  inserts: [Sql] = [
+    "insert into device (name, kind) select n, 'source' from generate_series(1, 1999) n",
+  ]
+  with_rows(inserts, () => {
+    installer = log_in("installer")
+    replies = tasks.map_index(3, i => main.enroll(installer, "Camera {i}", "source"))
+    expect replies.count(reply => reply.status() == 201) == 1
+    expect replies.count(reply => reply.contains("too_many_devices")) == 2
+    expect main.enroll(installer, "Foyer", "monitor").status() == 201
+  })
+}
