@@ -1,0 +1,111 @@
+// Chooses the mode that a source and a monitor agree on.
+must not panic
+
+import ./timing { Blanking, Mode }
+
+pub type Kilohertz = Int where 1 <= it
+
+pub data Capabilities {
+  modes: Set<Mode>,
+  accepts_reduced_blanking: Bool,
+  max_pixel_clock_khz: Kilohertz,
+}
+
+// What goes down the cable.
+pub data Signal { mode: Mode, blanking: Blanking, pixel_clock_khz: Int }
+
+// The reason tells an installer whether a higher ceiling would help.
+pub type Reason = over_ceiling | nothing_in_common
+
+pub data Mismatch {
+  reason: Reason,
+  source_max_pixel_clock_khz: Int,
+  monitor_max_pixel_clock_khz: Int,
+}
+
+pub type Outcome = agreed(Signal) | no_mode(Mismatch)
+
+spec fn can_use(device: Capabilities, mode: Mode, blanking: Blanking) -> Bool {
+  device.modes.has(mode)
+    and (blanking == :standard or device.accepts_reduced_blanking)
+    and mode.pixel_clock_khz(blanking) <= device.max_pixel_clock_khz
+}
+
+// Whether a mode that both can use should have been chosen over `chosen`.
+spec fn beats(mode: Mode, blanking: Blanking, chosen: Signal) -> Bool {
+  area = mode.width * mode.height
+  chosen_area = chosen.mode.width * chosen.mode.height
+  if area != chosen_area { return area > chosen_area }
+  if mode.refresh_hz != chosen.mode.refresh_hz { return mode.refresh_hz > chosen.mode.refresh_hz }
+  if blanking != chosen.blanking { return blanking == :reduced }
+  mode.width > chosen.mode.width
+}
+
+pub fn negotiate(source: Capabilities, monitor: Capabilities) -> Outcome {
+  // Both sides offer the mode and its blanking, and the clock that's reported is within both
+  // ceilings.
+  claim if result is :agreed(chosen) {
+    can_use(source, chosen.mode, chosen.blanking)
+      and can_use(monitor, chosen.mode, chosen.blanking)
+      and chosen.pixel_clock_khz == chosen.mode.pixel_clock_khz(chosen.blanking)
+  }
+
+  // If anything would work, there's an answer, and nothing that would work is better.
+  claim every mode in source.modes {
+    every blanking: Blanking {
+      if can_use(source, mode, blanking) and can_use(monitor, mode, blanking) {
+        result is :agreed(chosen) and not beats(mode, blanking, chosen)
+      }
+    }
+  }
+
+  claim if result is :no_mode(mismatch) {
+    mismatch.source_max_pixel_clock_khz == source.max_pixel_clock_khz
+      and mismatch.monitor_max_pixel_clock_khz == monitor.max_pixel_clock_khz
+      and (mismatch.reason == :over_ceiling) == source.modes.has_any(monitor.modes)
+  }
+
+  // However the clock is worked out, neither side is sent more pixels than it can carry.
+  claim if result is :agreed(chosen) {
+    chosen.mode.width * chosen.mode.height * chosen.mode.refresh_hz.units
+      <= 1_000_000 * min(source.max_pixel_clock_khz, monitor.max_pixel_clock_khz)
+  }
+
+  ceiling = min(source.max_pixel_clock_khz, monitor.max_pixel_clock_khz)
+  may_reduce = source.accepts_reduced_blanking and monitor.accepts_reduced_blanking
+  var best: Signal? = none
+  for mode in source.modes {
+    if not monitor.modes.has(mode) { continue }
+    signal = fit(mode, may_reduce, ceiling) else continue
+    if best is some(leader) and not signal.outranks(leader) { continue }
+    best = signal
+  }
+
+  if best is some(chosen) { return :agreed(chosen) }
+  has_common_mode = source.modes.has_any(monitor.modes)
+  :no_mode(Mismatch {
+    reason: if has_common_mode { :over_ceiling } else { :nothing_in_common },
+    source_max_pixel_clock_khz: source.max_pixel_clock_khz,
+    monitor_max_pixel_clock_khz: monitor.max_pixel_clock_khz,
+  })
+}
+
+// Returns the mode with the most preferred blanking that fits. Reduced blanking is the slower of
+// the two for most modes, but not for the narrowest, so standard blanking may fit where it doesn't.
+fn fit(mode: Mode, may_reduce: Bool, ceiling: Kilohertz) -> Signal? {
+  if may_reduce and fit_blanking(mode, :reduced, ceiling) is some(signal) { return signal }
+  fit_blanking(mode, :standard, ceiling)
+}
+
+fn fit_blanking(mode: Mode, blanking: Blanking, ceiling: Kilohertz) -> Signal? {
+  pixel_clock_khz = mode.pixel_clock_khz(blanking)
+  if pixel_clock_khz <= ceiling { Signal { mode, blanking, pixel_clock_khz } } else { none }
+}
+
+// The width settles the last ties, so that the order in which a device lists its modes never
+// matters.
+fn Signal.outranks(self, other: Signal) -> Bool { @rank() > other.rank() }
+
+fn Signal.rank(self) -> (Int, Int, Bool, Int) {
+  (@mode.area(), @mode.refresh_hz.units, @blanking == :reduced, @mode.width)
+}
