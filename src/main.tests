@@ -24,3 +24,9 @@ pub fn log_in(name: Str) -> TestClient { as_user(name).with_login(try_log_in(nam
 pub fn enroll(installer: TestClient, name: Str, kind: Str) -> Reply {
   installer.post("/devices", json.object().put("name", name).put("kind", kind).finish())
 }
+
+pub fn add_technician(installer: TestClient, name: Str) -> TestClient {
+  body = json.object().put("name", name).put("password", password).finish()
+  expect installer.post("/technicians", body).status() == 201
+  log_in(name)
+}
