@@ -2,8 +2,10 @@
 // these functions.
 
 import sql
+import server/api_keys_sql
 import server/auth
-import server/http { Staff }
+import server/db { Tx }
+import server/http { SignedIn, Staff }
 import server/members_sql
 import server/row_ids
 import server/tables
@@ -16,8 +18,16 @@ pub const installer_role = 1
 
 pub type Installer = Staff<Text>
 
+// Any person, including the installer. A device's key only works on routes under `for_devices`.
+pub type Technician = SignedIn<Text>
+
+pub const for_devices: http.Options = http.Options { caller_kinds: ["device"] }
+
 pub fn sign_in(request: http.SignInRequest) -> auth.SignIn<Text> {
-  members_sql.identify_caller(request, database.accounts)
+  match members_sql.identify_caller(request, database.accounts) {
+    :unknown => api_keys_sql.by_api_key(request.bearer(), members_sql.account_of)
+    person => person
+  }
 }
 
 // ## Tables
@@ -35,3 +45,29 @@ pub Devices is row_ids.Table {
 }
 
 pub fn devices_to_manage(_: Installer) -> sql.Writable<Devices, sql.Everyone> { Devices.rows() }
+
+pub fn devices(_: Technician) -> sql.Rows<Devices> { Devices.rows().read_only() }
+
+pub type CapabilitySets {}
+
+CapabilitySets is tables.Shared {
+  name = "capability_set"
+  fixed = ["device_id"]
+}
+
+pub fn capability_sets(_: Technician) -> sql.Rows<CapabilitySets> {
+  CapabilitySets.rows().read_only()
+}
+
+// The device whose key signed the request, and its capability set.
+pub check OwnDevice {
+  pub readonly id: Int,
+  pub readonly capability_set: sql.Writable<CapabilitySets, sql.Everyone>,
+}
+
+// This is the only way to write a set. The key can't be revoked until the transaction ends.
+pub fn own_device(edit tx: Tx, caller: SignedIn<Text>) -> OwnDevice {
+  id = api_keys_sql.lock_device(edit tx, caller).to_int()
+    else panic("keys are issued to a row's id")
+  OwnDevice { id, capability_set: CapabilitySets.rows().restrict_to("device_id = {id}") }
+}

@@ -1,4 +1,5 @@
 // The tables, against which every statement in the program is checked.
+import server/api_keys_sql
 import server/db
 import server/idempotency_sql
 import server/members_sql
@@ -25,6 +26,19 @@ pub Migrations is db.Schema {
           name text not null unique,
           kind text not null check (kind in ('source', 'monitor')));
         create index device_by_kind on device (kind, id)
+        """,
+    ),
+    api_keys_sql.create_table,
+    // A whole set is one row, so that replacing it is one write.
+    db.step(
+      "create_capability_set",
+      """
+        create table capability_set (
+          device_id bigint primary key references device on delete cascade,
+          modes jsonb not null,
+          accepts_reduced_blanking boolean not null,
+          max_pixel_clock_khz bigint not null check (max_pixel_clock_khz > 0),
+          registered_at timestamptz not null)
         """,
     ),
   ]

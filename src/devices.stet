@@ -1,5 +1,6 @@
 // The installer enrolls the venue's sources and monitors.
 import error
+import format
 import json { Json }
 import sql { Row }
 import server/db { Tx }
@@ -7,9 +8,13 @@ import server/http { Created }
 import server/row
 import server/row_ids { Id }
 import server/verbs { Verbs }
-import ./access { Devices, Installer }
+import ./access { Devices, Installer, Technician }
+import ./timing { Mode }
 
-pub fn add_routes(edit router: http.Router<Text>) { router.change("POST /devices", enroll) }
+pub fn add_routes(edit router: http.Router<Text>) {
+  router.change("POST /devices", enroll)
+  router.query("GET /devices/:id", show)
+}
 
 pub const max_of_each_kind = 2_000
 
@@ -39,4 +44,31 @@ fn enroll(installer: Installer, edit tx: Tx, new: NewDevice) -> Created<Enrolled
       """)
       else fail error.conflict("another device has that name", code: "name_taken")
   )
+}
+
+// The fields after `kind` are none until the device has registered.
+pub data Device is Json, Row {
+  id: Int,
+  name: Text,
+  kind: Kind,
+  accepts_reduced_blanking: Bool?,
+  max_pixel_clock_khz: Int?,
+  registered_at: Moment?,
+}
+
+pub fn all(technician: Technician) -> sql.Rows<Device> {
+  """
+    select id, name, kind, accepts_reduced_blanking, max_pixel_clock_khz, registered_at
+    from {access.devices(technician)} left join {access.capability_sets(technician)} on device_id = id
+    """
+}
+
+data WithModes is Json { device: format.Flat<Device>, modes: List<Mode>? }
+
+fn show(technician: Technician, edit tx: Tx, id: Int) -> WithModes {
+  device = error.found(tx.find<Device>(all(technician), id))
+  modes = tx.one<json.AsText<List<Mode>>>(
+    "select modes from {access.capability_sets(technician)} where device_id = {id}"
+  )
+  WithModes { device: format.Flat(device), modes: modes?.value }
 }

@@ -13,11 +13,15 @@ import server/session_sql
 import ./access
 import ./accounts
 import ./database
+import ./device_keys
 import ./devices
+import ./registration
 
 fn add_routes(edit router: http.Router<Text>) {
   accounts.add_routes(edit router)
   devices.add_routes(edit router)
+  device_keys.add_routes(edit router)
+  registration.add_routes(edit router)
   router.health("/healthz", () => true)
 }
 

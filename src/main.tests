@@ -30,3 +30,40 @@ pub fn add_technician(installer: TestClient, name: Str) -> TestClient {
   expect installer.post("/technicians", body).status() == 201
   log_in(name)
 }
+
+// A device as a scene knows it. Its client signs in with its key.
+pub data TestDevice { id: Int, client: TestClient }
+
+pub fn request_key(installer: TestClient, id: Int) -> Reply {
+  installer.post("/devices/{id}/key", json.object().put("password", password).finish())
+}
+
+pub fn with_key(issued: Reply) -> TestClient {
+  as_user("device").with_header("authorization", "Bearer {issued.text_at("key")}")
+}
+
+pub fn add_device(installer: TestClient, name: Str, kind: Str) -> TestDevice {
+  id = enroll(installer, name, kind).int_at("id")
+  TestDevice { id, client: with_key(request_key(installer, id)) }
+}
+
+// Each mode is written like "1920x1080@59.94". It's not checked, so that a test can send a bad one.
+pub fn capabilities(modes: [Str], ceiling: Int, accepts_reduced: Bool = false) -> Text {
+  objects = modes.map(mode => {
+    `{"width":` + mode.replace("x", `,"height":`).replace("@", `,"refresh_hz":`) + "}"
+  })
+
+  """
+    \{"modes": [{objects.join(",")}], "accepts_reduced_blanking": {accepts_reduced},
+      "max_pixel_clock_khz": {ceiling}}
+    """
+}
+
+pub fn register(
+  device: TestDevice,
+  modes: [Str],
+  ceiling: Int,
+  accepts_reduced: Bool = false,
+) -> Reply {
+  device.client.put("/capabilities", capabilities(modes, ceiling, accepts_reduced))
+}

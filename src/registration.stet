@@ -1,0 +1,36 @@
+// A device registers its capability set, in place of any that it had.
+import json { Json }
+import server/db { Tx }
+import server/http { SignedIn }
+import server/verbs { Verbs }
+import ./access
+import ./negotiation { Kilohertz }
+import ./timing { Mode }
+
+pub fn add_routes(edit router: http.Router<Text>) {
+  // The request names no device, so it has no way to ask for another's set.
+  router.with(access.for_devices, group => group.change("PUT /capabilities", replace_set))
+}
+
+type Modes = List<Mode> where it.size <= 256, "can't have more than 256 modes"
+
+data Registration is Json {
+  modes: Modes,
+  accepts_reduced_blanking: Bool,
+  max_pixel_clock_khz: Kilohertz,
+}
+
+fn replace_set(caller: SignedIn<Text>, edit tx: Tx, new: Registration) {
+  device = access.own_device(edit tx, caller)
+  modes = json.AsText(Set.of(new.modes).keys())
+  tx.execute("""
+    insert into {device.capability_set}
+      (device_id, modes, accepts_reduced_blanking, max_pixel_clock_khz, registered_at)
+    values ({device.id}, {modes}, {new.accepts_reduced_blanking}, {new.max_pixel_clock_khz}, now())
+    on conflict (device_id) do update set
+      modes = excluded.modes,
+      accepts_reduced_blanking = excluded.accepts_reduced_blanking,
+      max_pixel_clock_khz = excluded.max_pixel_clock_khz,
+      registered_at = excluded.registered_at
+    """)
+}
