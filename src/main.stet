@@ -15,6 +15,7 @@ import ./accounts
 import ./database
 import ./device_keys
 import ./devices
+import ./pairings
 import ./registration
 
 fn add_routes(edit router: http.Router<Text>) {
@@ -22,6 +23,7 @@ fn add_routes(edit router: http.Router<Text>) {
   devices.add_routes(edit router)
   device_keys.add_routes(edit router)
   registration.add_routes(edit router)
+  pairings.add_routes(edit router)
   router.health("/healthz", () => true)
 }
 

@@ -1,6 +1,7 @@
 // Chooses the mode that a source and a monitor agree on.
 must not panic
 
+import json { Json }
 import ./timing { Blanking, Mode }
 
 pub type Kilohertz = Int where 1 <= it
@@ -24,6 +25,7 @@ pub data Mismatch {
 }
 
 pub type Outcome = agreed(Signal) | no_mode(Mismatch)
+pub Outcome is Json { tag = :member("outcome") }
 
 spec fn can_use(device: Capabilities, mode: Mode, blanking: Blanking) -> Bool {
   device.modes.has(mode)
