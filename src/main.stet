@@ -17,12 +17,14 @@ import ./device_keys
 import ./devices
 import ./pairings
 import ./registration
+import ./search
 
 fn add_routes(edit router: http.Router<Text>) {
   accounts.add_routes(edit router)
   devices.add_routes(edit router)
   device_keys.add_routes(edit router)
   registration.add_routes(edit router)
+  search.add_routes(edit router)
   pairings.add_routes(edit router)
   router.health("/healthz", () => true)
 }

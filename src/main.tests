@@ -67,3 +67,22 @@ pub fn register(
 ) -> Reply {
   device.client.put("/capabilities", capabilities(modes, ceiling, accepts_reduced))
 }
+
+// Enrolls these, with ids from 1, and returns the installer. Spare hasn't registered.
+pub fn set_up_venue() -> TestClient {
+  installer = log_in("installer")
+  hd: [Str] = ["1280x720@120", "1920x1080@60"]
+  uhd: [Str] = ["1920x1080@60", "3840x2160@30", "3840x2160@60"]
+  _ = register(add_device(installer, "Stage", "source"), uhd, 600_000, true)
+  _ = register(add_device(installer, "Laptop", "source"), hd, 165_000)
+  _ = register(add_device(installer, "Wall", "monitor"), uhd, 600_000)
+  _ = register(add_device(installer, "Foyer", "monitor"), uhd, 340_000, true)
+  _ = register(add_device(installer, "Bar", "monitor"), ["1920x1080@59.94"], 165_000)
+  _ = enroll(installer, "Spare", "monitor")
+  installer
+}
+
+// Returns the text at `field` in each item of a page.
+pub fn listed(page: Reply, field: Str) -> List<Text> {
+  List.filled_by(page.int_at("items.size"), i => page.text_at("items.{i}.{field}"))
+}

@@ -1,0 +1,76 @@
+// Technicians search the devices by their capabilities, with a filter that runs as SQL.
+import filters { Filter, Sort }
+import sql { Row }
+import server/db { Page, Tx }
+import server/db_query
+import server/http
+import server/owned
+import server/verbs { Verbs }
+import ./access { Technician }
+import ./devices { Device }
+import ./timing { Hertz }
+
+pub fn add_routes(edit router: http.Router<Text>) { router.query("GET /devices", list_devices) }
+
+data Search is http.Query { filter: Text = "", sort: Text = "" }
+
+fn list_devices(
+  technician: Technician,
+  edit tx: Tx,
+  search: Search,
+  paging: owned.Wanted<100>,
+) -> Page<Device> {
+  query = matching(technician, parse(search.filter), filters.parse_sort(search.sort))
+  query.page_in<Device>(edit tx, paging.page())
+}
+
+pub fn parse(filter: Str) -> Filter {
+  if filter.is_blank() { filters.everything() } else { filters.parse(filter) }
+}
+
+// Fails with 400 if the filter or the order doesn't fit a device's fields.
+pub fn matching(technician: Technician, filter: Filter, sort: [Sort] = []) -> db_query.Query {
+  db_query.build("devices", filter, sort, name => table_for(technician, name))
+}
+
+data DeviceMode is Row { device_id: Int, width: Int, height: Int, refresh_hz: Hertz }
+
+fn device_modes(technician: Technician) -> sql.Rows<DeviceMode> {
+  """
+    select device_id, width, height, refresh_hz
+    from {access.capability_sets(technician)},
+      jsonb_to_recordset(modes) as mode (width bigint, height bigint, refresh_hz numeric)
+    """
+}
+
+fn table_for(technician: Technician, name: Str) -> db_query.Table {
+  from constants
+
+  match name {
+    "devices" => db_query.table(
+      devices.all(technician),
+      fields: [
+        db_query.column("id", :int),
+        db_query.column("name", :text),
+        db_query.column("kind", :text),
+        db_query.column("accepts_reduced_blanking", :bool),
+        db_query.column("max_pixel_clock_khz", :int),
+        db_query.column("registered_at", :time),
+      ],
+      rule: filters.everything(),
+      relations: [db_query.relation("modes", "id", "modes", "device_id")],
+    )
+    "modes" => db_query.table(
+      device_modes(technician),
+      fields: [
+        db_query.column("device_id", :int),
+        db_query.column("width", :int),
+        db_query.column("height", :int),
+        db_query.column("refresh_hz", :decimal),
+      ],
+      rule: filters.everything(),
+      key: ["device_id", "width", "height", "refresh_hz"],
+    )
+    else => panic("every relation leads to one of these tables")
+  }
+}
