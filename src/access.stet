@@ -71,3 +71,14 @@ pub fn own_device(edit tx: Tx, caller: SignedIn<Text>) -> OwnDevice {
     else panic("keys are issued to a row's id")
   OwnDevice { id, capability_set: CapabilitySets.rows().restrict_to("device_id = {id}") }
 }
+
+pub type SavedSearches {}
+
+SavedSearches is tables.OfMember {
+  name = "saved_search"
+  member_column = "member_id"
+}
+
+pub fn own_searches(technician: Technician) -> sql.Writable<SavedSearches> {
+  SavedSearches.writable(technician.owner())
+}

@@ -41,5 +41,15 @@ pub Migrations is db.Schema {
           registered_at timestamptz not null)
         """,
     ),
+    db.step(
+      "create_saved_search",
+      """
+        create table saved_search (
+          member_id text not null references st_member on delete cascade,
+          name text not null,
+          filter_text text not null,
+          primary key (member_id, name))
+        """,
+    ),
   ]
 }

@@ -17,6 +17,7 @@ import ./device_keys
 import ./devices
 import ./pairings
 import ./registration
+import ./saved_searches
 import ./search
 
 fn add_routes(edit router: http.Router<Text>) {
@@ -25,6 +26,7 @@ fn add_routes(edit router: http.Router<Text>) {
   device_keys.add_routes(edit router)
   registration.add_routes(edit router)
   search.add_routes(edit router)
+  saved_searches.add_routes(edit router)
   pairings.add_routes(edit router)
   router.health("/healthz", () => true)
 }

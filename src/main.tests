@@ -86,3 +86,7 @@ pub fn set_up_venue() -> TestClient {
 pub fn listed(page: Reply, field: Str) -> List<Text> {
   List.filled_by(page.int_at("items.size"), i => page.text_at("items.{i}.{field}"))
 }
+
+pub fn save_search(technician: TestClient, name: Str, filter: Str) -> Reply {
+  technician.put("/searches/{name}", json.object().put("filter", filter).finish())
+}

@@ -1,4 +1,5 @@
 // Technicians search the devices by their capabilities, with a filter that runs as SQL.
+import error
 import filters { Filter, Sort }
 import sql { Row }
 import server/db { Page, Tx }
@@ -12,16 +13,26 @@ import ./timing { Hertz }
 
 pub fn add_routes(edit router: http.Router<Text>) { router.query("GET /devices", list_devices) }
 
-data Search is http.Query { filter: Text = "", sort: Text = "" }
+data Search is http.Query { filter: Text = "", search: Text? = none, sort: Text = "" }
 
 fn list_devices(
   technician: Technician,
   edit tx: Tx,
-  search: Search,
+  wanted: Search,
   paging: owned.Wanted<100>,
 ) -> Page<Device> {
-  query = matching(technician, parse(search.filter), filters.parse_sort(search.sort))
+  filter = combine(edit tx, technician, wanted.filter, wanted.search)
+  query = matching(technician, filter, filters.parse_sort(wanted.sort))
   query.page_in<Device>(edit tx, paging.page())
+}
+
+// A request may have a filter, the name of one of the caller's saved searches, or both.
+pub fn combine(edit tx: Tx, technician: Technician, filter: Str, saved_name: Str?) -> Filter {
+  name = saved_name else return parse(filter)
+  saved = tx.one<Text>(
+    "select filter_text from {access.own_searches(technician)} where name = {name}"
+  ) else fail error.not_found("you have no saved search of that name")
+  :all_of([parse(saved), parse(filter)])
 }
 
 pub fn parse(filter: Str) -> Filter {

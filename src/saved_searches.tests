@@ -1,0 +1,57 @@
+import tasks
+import server/scenarios
+import server/test_db
+import ./main { add_technician, listed, log_in, save_search, set_up_venue, with_server }
+
+with scenarios
+
+test "a saved search is run, narrowed, replaced and deleted" {
+  with_server(() => {
+    ann = add_technician(set_up_venue(), "ann")
+    expect save_search(ann, "sharp", "modes.height = 2160 or id = 6").status() == 204
+    expect listed(ann.get("/devices?search=sharp"), "name") == ["Stage", "Wall", "Foyer", "Spare"]
+    expect listed(ann.get("/devices?search=sharp&filter=accepts_reduced_blanking"), "name")
+      == ["Stage", "Foyer"]
+
+    expect save_search(ann, "sharp", "modes.height = 720").status() == 204
+    expect save_search(ann, "sharp", "colour = 1").status() == 400
+    expect save_search(ann, "x".repeat(101), "id = 1").status() == 400
+    expect ann.get("/searches").json_at("items")
+      == `[{"name":"sharp","filter":"modes.height = 720"}]`
+    expect listed(ann.get("/devices?search=sharp"), "name") == ["Laptop"]
+
+    expect ann.delete("/searches/sharp").status() == 204
+    expect ann.get("/devices?search=sharp").status() == 404
+  })
+}
+
+test "a technician's searches are their own, and go when they do" {
+  with_server(() => {
+    installer = log_in("installer")
+    (ann, bo) = (add_technician(installer, "ann"), add_technician(installer, "bo"))
+    _ = save_search(ann, "mine", "id = 1")
+    expect bo.get("/devices?search=mine").status() == 404
+    expect bo.delete("/searches/mine").status() == 404
+    _ = save_search(bo, "mine", "id = 2")
+    expect listed(ann.get("/searches"), "filter") == ["id = 1"]
+
+    _ = installer.delete("/technicians/{main.try_log_in("ann", main.password).text_at("id")}")
+    expect test_db.rows("select filter_text from saved_search").size == 1
+    expect listed(bo.get("/searches"), "filter") == ["id = 2"]
+  })
+}
+
+test "of three searches saved at once, only one gets the last place" {
+  with_server(() => {
+    installer = log_in("installer")
+    with db.Pool = db.new_pool(), db.Db = test_db.of_scene() {
+      _ = db.execute(
+        "insert into saved_search select id, n, '' from st_member, generate_series(1, 999) n"
+      )
+    }
+
+    statuses = tasks.map_index(3, i => save_search(installer, "last{i}", "").status())
+    expect statuses.sorted() == [204, 409, 409]
+    expect save_search(installer, "1", "id = 1").status() == 204
+  })
+}
