@@ -1,18 +1,22 @@
 // Technicians ask which mode a pairing will use. It's worked out from the sets as they are now.
 import error
+import filters { Filter }
 import json
 import sql { Row }
-import server/db { Tx }
-import server/http
+import server/db { Page, Tx }
+import server/http { Request }
+import server/owned
 import server/verbs { Verbs }
 import ./access { Technician }
 import ./devices { Device, Kind }
 import ./negotiation { Capabilities, Kilohertz }
-import ./pairing { Label, Pairing, Side }
-import ./timing { Mode }
+import ./pairing { Label, Pairing, Position, Side }
+import ./search
+import ./timing { Hertz, Mode, Pixels }
 
 pub fn add_routes(edit router: http.Router<Text>) {
   router.query("GET /pairings/:source_id/:monitor_id", show)
+  router.read("GET /pairings", list)
 }
 
 fn show(technician: Technician, edit tx: Tx, source_id: Int, monitor_id: Int) -> Pairing {
@@ -29,6 +33,98 @@ fn find_side(edit tx: Tx, technician: Technician, kind: Kind, id: Int) -> Side {
     code: "not_registered",
   )
   found.side()
+}
+
+// ## Listing pairings
+
+// A request looks at no more than this many pairings, so its page may be short and still have a
+// `next`.
+const max_pairings_per_request = 100_000
+
+data Survey is http.Query {
+  below: Text? = none,
+  source_filter: Text = "",
+  source_search: Text? = none,
+  monitor_filter: Text = "",
+  monitor_search: Text? = none,
+}
+
+fn list(
+  technician: Technician,
+  request: Request,
+  wanted: Survey,
+  paging: owned.Wanted<1_000>,
+) -> Page<Pairing> {
+  page = paging.page()
+  target: Mode? = if wanted.below is some(text) {
+    error.check_field("below", read_target(text), "must be like 3840x2160 or 3840x2160@60")
+  } else {
+    none
+  }
+
+  after = error.check_field("after", read_position(page.after else "0-0"), "must be a page's next")
+
+  window = db.snapshot(tx => load_window(edit tx, technician, wanted, after))
+  items = request.compute(() => {
+    (sources, monitors) =
+      (window.sources.map(each => each.side()), window.monitors.map(each => each.side()))
+    pairing.survey(sources, monitors, target, after, page.limit)
+  })
+
+  next = if items.size == page.limit {
+    items.last().map(last => pairing.position(last.source, last.monitor))
+  } else {
+    window.end
+  }
+
+  Page { items, next: next.map(at => "{at.source_id}-{at.monitor_id}") }
+}
+
+// Without a refresh it has the lowest, so that only the area counts.
+fn read_target(text: Str) -> Mode? {
+  (resolution, refresh) = text.cut('@')
+  (width, height) = resolution.cut('x')
+  Mode {
+    width: try Pixels.of(try width.to_int()),
+    height: try Pixels.of(try (try height).to_int()),
+    refresh_hz: try Hertz.of(try timing.Thousandths.read(refresh else "1")),
+  }
+}
+
+fn read_position(text: Str) -> Position? {
+  (source_id, monitor_id) = text.cut('-')
+  Position { source_id: try source_id.to_int(), monitor_id: try (try monitor_id).to_int() }
+}
+
+// The devices that one request looks at. `end` is their last pairing, if there are more beyond it.
+data Window { sources: List<Registered>, monitors: List<Registered>, end: Position? }
+
+fn load_window(edit tx: Tx, technician: Technician, wanted: Survey, after: Position) -> Window {
+  source_filter = search.combine(edit tx, technician, wanted.source_filter, wanted.source_search)
+  monitor_filter = search.combine(edit tx, technician, wanted.monitor_filter, wanted.monitor_search)
+  source_rows = registered_matching(technician, :source, source_filter)
+  monitor_rows = registered_matching(technician, :monitor, monitor_filter)
+
+  monitors = tx.all<Registered>("select * from {monitor_rows} order by id")
+  last_monitor = monitors.last() else return Window { sources: [], monitors: [], end: none }
+
+  room = max_pairings_per_request / monitors.size
+  var sources = tx.all<Registered>(
+    "select * from {source_rows} where id >= {after.source_id} order by id limit {room + 1}"
+  )
+  if sources.size <= room { return Window { sources, monitors, end: none } }
+
+  sources.truncate(room)
+  end = Position { source_id: sources[room - 1].id, monitor_id: last_monitor.id }
+  Window { sources, monitors, end }
+}
+
+// ## Reading capability sets
+
+fn registered_matching(technician: Technician, kind: Kind, filter: Filter) -> sql.Rows<Registered> {
+  matches = search.matching(technician, filter).rows<Device>()
+  registered(technician)
+    .where("id in (select found.id from {matches} found where found.kind = {kind})")
 }
 
 data Registered is Row {

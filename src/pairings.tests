@@ -1,4 +1,5 @@
-import server/scenarios
+import sql
+import server/scenarios { TestClient }
 import ./main { add_device, log_in, register, with_server }
 
 with scenarios
@@ -50,3 +51,90 @@ test "a pairing is a source and then a monitor, which have both registered" {
     }
   })
 }
+
+// Follows `next` to the end, and returns each pairing as "source>monitor".
+fn all_pages(client: TestClient, query: Str) -> List<Text> {
+  var found = List<Text>(), after = ""
+  loop {
+    page = client.get("/pairings?{query}&after={after}")
+    for i, source in main.listed(page, "source.name") {
+      found.push("{source}>{page.text_at("items.{i}.monitor.name")}")
+    }
+
+    if not page.body.contains(`"next"`) { return found }
+    after = page.text_at("next")
+  }
+}
+
+// Stage gets 2160p60 on Wall and 2160p30 on Foyer, Laptop gets 1080p60 on both, and Bar has no
+// mode.
+test "the pairings below a target are listed once each, whatever the page size" {
+  with_server(() => {
+    ann = main.add_technician(main.set_up_venue(), "ann")
+    cases: [(Str, Str)] = [
+      ("", "Stage>Wall Stage>Foyer Stage>Bar Laptop>Wall Laptop>Foyer Laptop>Bar"),
+      ("3840x2160@60", "Stage>Foyer Stage>Bar Laptop>Wall Laptop>Foyer Laptop>Bar"),
+      ("3840x2160", "Stage>Bar Laptop>Wall Laptop>Foyer Laptop>Bar"),
+      ("1920x1080@60.001", "Stage>Bar Laptop>Wall Laptop>Foyer Laptop>Bar"),
+      ("1920x1080@60", "Stage>Bar Laptop>Bar"),
+      ("1x1", "Stage>Bar Laptop>Bar"),
+    ]
+    for (target, expected) in cases {
+      for limit in [1, 2, 3, 1_000] {
+        expect all_pages(ann, "below={target}&limit={limit}").join(" ") == expected
+      }
+    }
+
+    expect ann.get("/pairings?below=3840x2160@60").json_at("items.0")
+      == ann.get("/pairings/1/4").body
+  })
+}
+
+test "each side of the list is narrowed by a filter or a saved search" {
+  with_server(() => {
+    ann = main.add_technician(main.set_up_venue(), "ann")
+    _ = main.save_search(ann, "uhd", "modes.height = 2160")
+    slow = "max_pixel_clock_khz < 400000".percent_encode()
+    expect all_pages(ann, "source_search=uhd&monitor_filter={slow}") == ["Stage>Foyer", "Stage>Bar"]
+    expect all_pages(ann, "source_filter={slow}&monitor_search=uhd&monitor_filter={slow}")
+      == ["Laptop>Foyer"]
+    expect all_pages(ann, "source_filter=false").is_empty()
+    expect all_pages(ann, "monitor_filter=false").is_empty()
+    expect ann.get("/pairings?monitor_search=other").status() == 404
+    for query in [
+      "below=4K", "below=0x1", "below=1x1@", "below=1x1@0", "after=1",
+      "source_filter=colour&monitor_filter=false",
+    ] {
+      expect ann.get("/pairings?{query}").status() == 400
+    }
+  })
+}
+
+// With 1,000 monitors, a request looks at 100 sources. The few that can't reach the last monitor
+// are on both sides of those edges, and the third request finds none.
+test "no pairing is lost between the requests that a large venue needs" {
+  inserts: [Sql] = [
+    """
+      insert into device (id, name, kind)
+      select n, n, case when n <= 400 then 'source' else 'monitor' end from generate_series(1, 1400) n
+      """,
+    """
+      insert into capability_set
+      select id,
+        (select jsonb_agg(mode) from (
+          select 640 as width, 480 as height, 60 as refresh_hz where id <> 1400
+          union select 800, 600, 60 where id not in (1, 100, 101, 199, 400)) mode),
+        false, 165000, now()
+      from device
+      """,
+  ]
+  main.with_rows(inserts, () => {
+    installer = log_in("installer")
+    expect installer.get("/pairings?below=1x1&after=199-1400").int_at("items.size") == 0
+    expect all_pages(installer, "below=1x1")
+      == ["1>1400", "100>1400", "101>1400", "199>1400", "400>1400"]
+  })
+}
+
+// A window's first source may have no pairings left, so it needs two in order to make progress.
+expect max_pairings_per_request / devices.max_of_each_kind >= 2

@@ -4,7 +4,8 @@ must not panic
 import json { Json }
 
 pub type Pixels = Int where 1 <= it <= 65_535
-pub type Hertz = Decimal(3) where 1 <= it <= 1_000
+pub type Thousandths = Decimal(3)
+pub type Hertz = Thousandths where 1 <= it <= 1_000
 
 // A resolution at one refresh rate.
 pub data Mode is Json { width: Pixels, height: Pixels, refresh_hz: Hertz }
