@@ -9,11 +9,13 @@ import server/row
 import server/row_ids { Id }
 import server/verbs { Verbs }
 import ./access { Devices, Installer, Technician }
+import ./device_keys
 import ./timing { Mode }
 
 pub fn add_routes(edit router: http.Router<Text>) {
   router.change("POST /devices", enroll)
   router.query("GET /devices/:id", show)
+  router.change("DELETE /devices/:id", remove)
 }
 
 pub const max_of_each_kind = 2_000
@@ -44,6 +46,12 @@ fn enroll(installer: Installer, edit tx: Tx, new: NewDevice) -> Created<Enrolled
       """)
       else fail error.conflict("another device has that name", code: "name_taken")
   )
+}
+
+// Its capability set goes with it.
+fn remove(installer: Installer, edit tx: Tx, id: Int) {
+  device_keys.revoke(installer, edit tx, id)
+  tx.must_change("delete from {access.devices_to_manage(installer)} where id = {id}")
 }
 
 // The fields after `kind` are none until the device has registered.

@@ -28,3 +28,26 @@ test "of three enrollments at once, only one gets the last place" {
     expect main.enroll(installer, "Foyer", "monitor").status() == 201
   })
 }
+
+test "a device that's removed loses its key and its pairings, even while it registers" {
+  with_server(() => {
+    installer = main.set_up_venue()
+    old = main.add_device(installer, "Old", "source")
+    _ = main.register(old, [], 1)
+    expect installer.get("/pairings").int_at("items.size") == 9
+    expect main.add_technician(installer, "ann").delete("/devices/{old.id}").status() == 403
+
+    statuses = simulate(only: [], () => tasks.map_index(2, i => {
+      if i == 0 {
+        main.register(old, [], 2).status()
+      } else {
+        installer.delete("/devices/{old.id}").status()
+      }
+    }))
+
+    expect statuses[0] is 204 | 401 and statuses[1] == 204
+    expect main.register(old, [], 1).status() == 401
+    expect installer.get("/pairings").int_at("items.size") == 6
+    expect installer.delete("/devices/{old.id}").status() == 404
+  })
+}
