@@ -40,6 +40,19 @@ pub fn position(source: Label, monitor: Label) -> Position {
   Position { source_id: source.id, monitor_id: monitor.id }
 }
 
+spec fn in_order(sides: [Side]) -> Bool {
+  every j in 0..sides.size {
+    every i in 0..j { sides[i].label.id < sides[j].label.id }
+  }
+}
+
+spec fn all_before(page: [Pairing], source_id: Int, monitor_id: Int) -> Bool {
+  every listed in page {
+    listed.source.id < source_id
+      or (listed.source.id == source_id and listed.monitor.id < monitor_id)
+  }
+}
+
 // Returns the first `limit` pairings past `after` that are below the target, if there is one. Both
 // lists have to be in order of id.
 pub fn survey(
@@ -49,9 +62,48 @@ pub fn survey(
   after: Position,
   limit: Size,
 ) -> List<Pairing> {
+  claim result.size <= limit
+  claim every listed in result {
+    position(listed.source, listed.monitor) > after
+      and (if target is some(mode) { listed.is_below(mode) })
+      and any source in sources {
+        any monitor in monitors { listed == pair(source, monitor) }
+      }
+  }
+
+  // A pairing is only left out if the page is full, and then it's past the page's end.
+  claim every i in 0..sources.size {
+    every j in 0..monitors.size {
+      if position(sources[i].label, monitors[j].label) > after
+          and (if target is some(mode) { pair(sources[i], monitors[j]).is_below(mode) })
+          and not result.has(pair(sources[i], monitors[j])) {
+        result.size == limit
+          and if in_order(sources) and in_order(monitors) {
+            all_before(result, sources[i].label.id, monitors[j].label.id)
+          }
+      }
+    }
+  }
+
   var found = List<Pairing>()
-  for source in sources {
-    for monitor in monitors {
+  for i, source in sources {
+    invariant if in_order(sources) {
+      every later in i..sources.size {
+        every listed in found { listed.source.id < sources[later].label.id }
+      }
+    }
+
+    for j, monitor in monitors {
+      invariant if in_order(sources) {
+        every listed in found { listed.source.id <= source.label.id }
+      }
+
+      invariant if in_order(sources) and in_order(monitors) {
+        every later in j..monitors.size {
+          all_before(found, source.label.id, monitors[later].label.id)
+        }
+      }
+
       if found.size == limit { return found }
       if position(source.label, monitor.label) <= after { continue }
       pairing = pair(source, monitor)
