@@ -7,4 +7,6 @@ limits src/main.stet
 
   // One file says which rows a statement can reach. Plain SQL can reach any.
   only src/access may use server/tables
+  only src/registration may use src/access.own_device
+  only src/device_keys may use api_keys_sql.device_key_rights
   nobody may use db.unchecked

@@ -1,0 +1,50 @@
+import server/access_test { Customer }
+import server/request_search
+import server/scenarios
+import ./main { with_server }
+
+with scenarios
+
+fn set_up_technician(name: Str) -> Customer {
+  installer = main.log_in("installer")
+  technician = main.add_technician(installer, name)
+  source = main.add_device(installer, "{name}'s source", "source")
+  monitor = main.add_device(installer, "{name}'s monitor", "monitor")
+  for device in [source, monitor] { _ = main.register(device, ["1920x1080@60"], 165_000) }
+  for search in ["first", "second"] {
+    _ = main.save_search(technician, "{name}-{search}", `name != "` + name + `"`)
+  }
+
+  _ = technician.get("/searches?after={technician.get("/searches?limit=1").text_at("next")}")
+  _ = technician.get("/devices?search={name}-first&filter=modes.width%3E1&sort=name")
+  _ = technician.get("/pairings/{source.id}/{monitor.id}")
+  _ = technician.get("/pairings?below=3840x2160@60&source_search={name}-first&after=0-0")
+  Customer {
+    people: [technician],
+    staff: [installer],
+    staff_only: ["/technicians/*", "POST /devices", "DELETE /devices/:id", "/devices/:id/key"],
+  }
+}
+
+// This finds each route by itself, including any that's added later.
+test "technicians are kept apart, and out of the installer's routes" {
+  set_time_limit(5m)
+  access_test.run(with_server, set_up_technician, [
+    :shared("GET /devices/*"),
+    :shared("GET /pairings/*"),
+    :untested("PUT /capabilities"),  // Only a device may call it. See registration.tests.
+  ])
+}
+
+fn set_up_technician_and_device(name: Str) -> Customer {
+  var customer = set_up_technician(name)
+  device = main.add_device(customer.staff[0], "{name}'s spare", "monitor")
+  _ = main.register(device, ["1920x1080@60", "1280x720@59.94"], 165_000)
+  customer.people.push(device.client)
+  customer
+}
+
+test "no request gets a 500" (seed: request_search.Seed) {
+  set_time_limit(5m)
+  request_search.run(with_server, seed, set_up_technician_and_device, requests: 400)
+}
