@@ -16,7 +16,9 @@ import ./timing { Hertz, Mode, Pixels }
 
 pub fn add_routes(edit router: http.Router<Text>) {
   router.query("GET /pairings/:source_id/:monitor_id", show)
-  router.read("GET /pairings", list)
+
+  // In a large venue, a page takes longer to work out than a request is usually allowed.
+  router.with(http.Options { slow: :cut }, group => group.read("GET /pairings", list))
 }
 
 fn show(technician: Technician, edit tx: Tx, source_id: Int, monitor_id: Int) -> Pairing {
@@ -130,7 +132,8 @@ fn registered_matching(technician: Technician, kind: Kind, filter: Filter) -> sq
 data Registered is Row {
   id: Int,
   name: Text,
-  modes: json.AsText<List<Mode>>,
+  // Decoding thousands of these would hold up other requests, so `side` does it later.
+  modes: Text,
   accepts_reduced_blanking: Bool,
   max_pixel_clock_khz: Kilohertz,
 }
@@ -143,10 +146,11 @@ fn registered(technician: Technician) -> sql.Rows<Registered> {
 }
 
 fn Registered.side(self) -> Side {
+  modes = json.try_decode<List<Mode>>(@modes) else panic("registration only saves valid modes")
   Side {
     label: Label { id: @id, name: @name },
     capabilities: Capabilities {
-      modes: Set.of(@modes.value),
+      modes: Set.of(modes),
       accepts_reduced_blanking: @accepts_reduced_blanking,
       max_pixel_clock_khz: @max_pixel_clock_khz,
     },

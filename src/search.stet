@@ -39,9 +39,12 @@ pub fn parse(filter: Str) -> Filter {
   if filter.is_blank() { filters.everything() } else { filters.parse(filter) }
 }
 
+// Each mention of `modes` may read every device's, which takes half a second in the largest venue.
+const limits = db_query.Limits { max_relations: 20 }
+
 // Fails with 400 if the filter or the order doesn't fit a device's fields.
 pub fn matching(technician: Technician, filter: Filter, sort: [Sort] = []) -> db_query.Query {
-  db_query.build("devices", filter, sort, name => table_for(technician, name))
+  db_query.build("devices", filter, sort, name => table_for(technician, name), limits)
 }
 
 data DeviceMode is Row { device_id: Int, width: Int, height: Int, refresh_hz: Hertz }

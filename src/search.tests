@@ -34,6 +34,8 @@ test "a filter that makes no sense is refused" {
       expect search_for(installer, filter).status() == 400
     }
 
+    expect search_for(installer, List.filled(20, "modes.any()").join(" or ")).status() == 200
+    expect search_for(installer, List.filled(21, "modes.any()").join(" or ")).status() == 400
     expect installer.get("/devices?sort=colour").status() == 400
   })
 }

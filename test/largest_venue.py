@@ -1,0 +1,95 @@
+#!/usr/bin/env python3
+"""Runs the built server with the largest venue that it allows: 2,000 sources and 2,000 monitors,
+each with 256 modes. Some enroll and register over HTTP, all at once, and the rest are copies."""
+import json
+import os
+import subprocess
+import time
+import urllib.error
+import urllib.parse
+import urllib.request
+from concurrent.futures import ThreadPoolExecutor
+
+PASSWORD = "a password for this script"
+OVER_HTTP = 50
+EACH_KIND = 2000
+
+# Each mode is better than the last, which is the most work for the negotiation.
+MODES = [{"width": 1000 + 8 * i, "height": 1000, "refresh_hz": 59.94} for i in range(256)]
+CAPABILITIES = {"modes": MODES, "accepts_reduced_blanking": True, "max_pixel_clock_khz": 600000}
+
+
+def call(method, path, token=None, body=None):
+    headers = {"content-type": "application/json"}
+    if token:
+        headers["authorization"] = "Bearer " + token
+    data = None if body is None else json.dumps(body).encode()
+    request = urllib.request.Request(os.environ["URL"] + path, data, headers, method=method)
+    with urllib.request.urlopen(request, timeout=90) as reply:
+        return json.loads(reply.read() or "null")
+
+
+def timed_get(token, path, **query):
+    started = time.monotonic()
+    reply = call("GET", path + "?" + urllib.parse.urlencode(query), token)
+    print(f"{time.monotonic() - started:6.2f} s  {path} {query}", flush=True)
+    return reply
+
+
+def log_in_when_ready():
+    for _ in range(600):
+        try:
+            return call("POST", "/login", body={"name": "installer", "password": PASSWORD})["token"]
+        except urllib.error.HTTPError:
+            raise
+        except urllib.error.URLError:
+            time.sleep(0.1)
+    raise TimeoutError("the server didn't start")
+
+
+def fill_venue(token):
+    keys = []
+    for kind in ["source", "monitor"]:
+        for i in range(OVER_HTTP):
+            device = call("POST", "/devices", token, {"name": f"{kind} {i}", "kind": kind})
+            keys.append(call("POST", f"/devices/{device['id']}/key", token, {"password": PASSWORD})["key"])
+
+    # As when the venue's power comes on.
+    with ThreadPoolExecutor(len(keys)) as pool:
+        list(pool.map(lambda key: call("PUT", "/capabilities", key, CAPABILITIES), keys * 3))
+
+    copies = f"""
+        insert into device (name, kind)
+        select kind || ' ' || n, kind
+        from unnest(array['source', 'monitor']) kind, generate_series({OVER_HTTP}, {EACH_KIND - 1}) n;
+        insert into capability_set
+        select id, modes, accepts_reduced_blanking, max_pixel_clock_khz, registered_at
+        from device, capability_set where device_id = 1 and id > {len(keys)};
+        analyze device, capability_set"""
+    subprocess.run(["psql", os.environ["DATABASE_URL"], "-qc", copies], check=True)
+    return keys
+
+
+def check(token, keys):
+    assert len(timed_get(token, "/devices/1")["modes"]) == 256
+    assert timed_get(token, f"/pairings/1/{OVER_HTTP + 1}")["result"]["mode"] == MODES[-1]
+    assert timed_get(token, "/devices", filter="modes.refresh_hz >= 60")["items"] == []
+    assert len(timed_get(token, "/devices", sort="-modes.width")["items"]) == 100
+    assert len(timed_get(token, "/pairings", monitor_filter="modes.width = 3040")["items"]) == 1000
+
+    # One monitor falls back, so each of the 50 sources in a request has one pairing below the target.
+    call("PUT", "/capabilities", keys[-1], {**CAPABILITIES, "max_pixel_clock_khz": 100000})
+    page = timed_get(token, "/pairings", below="3040x1000")
+    assert [item["source"]["id"] for item in page["items"]] == list(range(1, 51))
+    assert all(item["result"]["pixel_clock_khz"] <= 100000 for item in page["items"])
+    assert len(timed_get(token, "/pairings", below="3040x1000", after=page["next"])["items"]) == 49
+
+
+settings = {"INSTALLER_NAME": "installer", "INSTALLER_PASSWORD": PASSWORD}
+server = subprocess.Popen([os.environ["PROGRAM"]], env={**os.environ, **settings})
+try:
+    session = log_in_when_ready()
+    check(session, fill_venue(session))
+finally:
+    server.terminate()
+    server.wait()
