@@ -19,3 +19,20 @@
 4. A device's key replaces its own capability set and nobody else's.
 5. Registering again replaces the whole set at once. Nobody sees a mix of the old and the new.
 6. When I page through the pairings below a target, I get every one of them, once, and no others.
+
+## Other rules that a user would notice
+- Modes match exactly, so 59.94 Hz and 60 Hz are different. A mode that's listed twice counts once.
+- A width or a height is 1 to 65,535, and a refresh is 1 to 1,000 Hz with up to three decimal places.
+  Every mode is progressive, and colour depth doesn't change its clock.
+- A set has up to 256 modes, and may have none. One that's refused leaves the last in place.
+- A device that hasn't registered is in no list of pairings, and asking about it gets 409
+  `not_registered`. The filter `registered_at = null` finds such devices.
+- Revoking or replacing a device's key keeps its set. Removing the device doesn't.
+- Pairings are listed by source id and then monitor id. Each page uses the sets as they are when it's
+  asked for, and looks at up to 100,000 pairings. A target with no refresh only compares areas.
+- A page has up to 1,000 pairings, or 100 devices or searches.
+- A venue has up to 2,000 sources and 2,000 monitors, and a technician up to 1,000 saved searches.
+- A device's or a search's name has 1 to 100 characters. No two devices have the same one.
+- A filter is checked when it's saved, and can then have up to 4,000 characters. A search may mention
+  `modes` up to 20 times. If a request has both a filter and a saved search, a device has to pass both.
+- A technician's saved searches are deleted with their account.
