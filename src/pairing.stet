@@ -13,6 +13,10 @@ pub data Side { label: Label, capabilities: Capabilities }
 pub data Pairing is Json { source: Label, monitor: Label, result: Outcome }
 
 pub fn pair(source: Side, monitor: Side) -> Pairing {
+  // The claims about lists of pairings rely on this, so that the two sides can't be swapped.
+  claim result.source == source.label and result.monitor == monitor.label
+  claim result.result == negotiation.negotiate(source.capabilities, monitor.capabilities)
+
   Pairing {
     source: source.label,
     monitor: monitor.label,
@@ -40,9 +44,17 @@ pub fn position(source: Label, monitor: Label) -> Position {
   Position { source_id: source.id, monitor_id: monitor.id }
 }
 
+fn Pairing.position(self) -> Position { position(@source, @monitor) }
+
 spec fn in_order(sides: [Side]) -> Bool {
   every j in 0..sides.size {
     every i in 0..j { sides[i].label.id < sides[j].label.id }
+  }
+}
+
+spec fn in_order_and_once_each(page: [Pairing]) -> Bool {
+  every j in 0..page.size {
+    every i in 0..j { page[i].position() < page[j].position() }
   }
 }
 
@@ -63,6 +75,7 @@ pub fn survey(
   limit: Size,
 ) -> List<Pairing> {
   claim result.size <= limit
+  claim if in_order(sources) and in_order(monitors) { in_order_and_once_each(result) }
   claim every listed in result {
     position(listed.source, listed.monitor) > after
       and (if target is some(mode) { listed.is_below(mode) })
@@ -87,6 +100,7 @@ pub fn survey(
 
   var found = List<Pairing>()
   for i, source in sources {
+    invariant if in_order(sources) and in_order(monitors) { in_order_and_once_each(found) }
     invariant if in_order(sources) {
       every later in i..sources.size {
         every listed in found { listed.source.id < sources[later].label.id }
@@ -94,6 +108,7 @@ pub fn survey(
     }
 
     for j, monitor in monitors {
+      invariant if in_order(sources) and in_order(monitors) { in_order_and_once_each(found) }
       invariant if in_order(sources) {
         every listed in found { listed.source.id <= source.label.id }
       }
