@@ -67,7 +67,7 @@ spec fn all_before(page: [Pairing], source_id: Int, monitor_id: Int) -> Bool {
 
 // Returns the first `limit` pairings past `after` that are below the target, if there is one. Both
 // lists have to be in order of id.
-pub fn survey(
+fn survey(
   sources: [Side],
   monitors: [Side],
   target: Mode?,
@@ -128,4 +128,81 @@ pub fn survey(
   }
 
   found
+}
+
+// ## Pages
+
+// `next` is the `after` of the following page, or none if this is the last.
+pub data Page { items: List<Pairing>, next: Position? }
+
+// What one request reads: every monitor, and the first sources whose ids are at least that of its
+// `after`. It looks at `room` of those sources, and there's one more if the venue has any beyond.
+pub data Window { sources: List<Side>, monitors: List<Side>, room: Size }
+
+// The first source may have no pairings left, so it takes two to be sure of making progress.
+pub const min_room = 2
+
+fn ids_rise(sides: [Side]) -> Bool {
+  claim result == in_order(sides)
+
+  for j in 1..sides.size {
+    invariant in_order(sides.first_items(j))
+
+    if sides[j - 1].label.id >= sides[j].label.id { return false }
+  }
+
+  true
+}
+
+spec fn is_wanted(pairing: Pairing, target: Mode?) -> Bool {
+  if target is some(mode) { pairing.is_below(mode) }
+}
+
+// Whether a page that runs from `after` to `next` is the one that has to list `at`.
+spec fn spans(after: Position, next: Position?, at: Position) -> Bool {
+  after < at and if next is some(end) { at <= end }
+}
+
+pub fn Window.page(self, target: Mode?, after: Position, limit: Size) -> Page {
+  // A proof can't see what a query returns, so these are checked on every call.
+  require ids_rise(@sources), ids_rise(@monitors)
+  require every source in @sources { source.label.id >= after.source_id }
+  require @room >= min_room, limit >= 1
+
+  // The page has just the wanted pairings from `after` to `next`, so pages meet and don't overlap.
+  claim result.items.size <= limit and in_order_and_once_each(result.items)
+  claim every listed in result.items {
+    spans(after, result.next, listed.position())
+      and is_wanted(listed, target)
+      and any source in @sources {
+        any monitor in @monitors { listed == pair(source, monitor) }
+      }
+  }
+
+  claim every source in @sources {
+    every monitor in @monitors {
+      if spans(after, result.next, position(source.label, monitor.label))
+          and is_wanted(pair(source, monitor), target) {
+        result.items.has(pair(source, monitor))
+      }
+    }
+  }
+
+  // Paging always moves on, and never passes a source that this request didn't look at.
+  claim if result.next is some(next) { after < next }
+  claim if @sources.size > @room and @monitors.size > 0 {
+    result.next is some(next) and next.source_id < @sources[@room].label.id
+  }
+
+  items = survey(@sources.first_items(@room), @monitors, target, after, limit)
+  next = if items.size == limit { some(items[limit - 1].position()) } else { @end() }
+  Page { items, next }
+}
+
+// The last pairing that's looked at, if there are more beyond it.
+fn Window.end(self) -> Position? {
+  require @room >= min_room
+
+  if @sources.size <= @room { return none }
+  position(@sources[@room - 1].label, (try @monitors.last()).label)
 }

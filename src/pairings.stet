@@ -10,7 +10,7 @@ import server/verbs { Verbs }
 import ./access { Technician }
 import ./devices { Device, Kind }
 import ./negotiation { Capabilities, Kilohertz }
-import ./pairing { Label, Pairing, Position, Side }
+import ./pairing { Label, Pairing, Position, Side, Window }
 import ./search
 import ./timing { Hertz, Mode, Pixels }
 
@@ -66,20 +66,9 @@ fn list(
 
   after = error.check_field("after", read_position(page.after else "0-0"), "must be a page's next")
 
-  window = db.snapshot(tx => load_window(edit tx, technician, wanted, after))
-  items = request.compute(() => {
-    (sources, monitors) =
-      (window.sources.map(each => each.side()), window.monitors.map(each => each.side()))
-    pairing.survey(sources, monitors, target, after, page.limit)
-  })
-
-  next = if items.size == page.limit {
-    items.last().map(last => pairing.position(last.source, last.monitor))
-  } else {
-    window.end
-  }
-
-  Page { items, next: next.map(at => "{at.source_id}-{at.monitor_id}") }
+  loaded = db.snapshot(tx => load_window(edit tx, technician, wanted, after))
+  found = request.compute(() => loaded.decode().page(target, after, page.limit))
+  Page { items: found.items, next: found.next.map(at => write_position(at)) }
 }
 
 // Without a refresh it has the lowest, so that only the area counts.
@@ -93,32 +82,43 @@ fn read_target(text: Str) -> Mode? {
   }
 }
 
+fn write_position(at: Position) -> Text {
+  claim if at.source_id >= 0 { read_position(result) == at }
+
+  "{at.source_id}-{at.monitor_id}"
+}
+
 fn read_position(text: Str) -> Position? {
   (source_id, monitor_id) = text.cut('-')
   Position { source_id: try source_id.to_int(), monitor_id: try (try monitor_id).to_int() }
 }
 
-// The devices that one request looks at. `end` is their last pairing, if there are more beyond it.
-data Window { sources: List<Registered>, monitors: List<Registered>, end: Position? }
+data WindowRows { sources: List<Registered>, monitors: List<Registered>, room: Size }
 
-fn load_window(edit tx: Tx, technician: Technician, wanted: Survey, after: Position) -> Window {
+fn WindowRows.decode(self) -> Window {
+  Window {
+    sources: @sources.map(each => each.side()),
+    monitors: @monitors.map(each => each.side()),
+    room: @room,
+  }
+}
+
+fn load_window(edit tx: Tx, technician: Technician, wanted: Survey, after: Position) -> WindowRows {
   source_filter = search.combine(edit tx, technician, wanted.source_filter, wanted.source_search)
   monitor_filter = search.combine(edit tx, technician, wanted.monitor_filter, wanted.monitor_search)
   source_rows = registered_matching(technician, :source, source_filter)
   monitor_rows = registered_matching(technician, :monitor, monitor_filter)
 
   monitors = tx.all<Registered>("select * from {monitor_rows} order by id")
-  last_monitor = monitors.last() else return Window { sources: [], monitors: [], end: none }
+  if monitors.is_empty() {
+    return WindowRows { sources: [], monitors, room: pairing.min_room }
+  }
 
   room = max_pairings_per_request / monitors.size
-  var sources = tx.all<Registered>(
+  sources = tx.all<Registered>(
     "select * from {source_rows} where id >= {after.source_id} order by id limit {room + 1}"
   )
-  if sources.size <= room { return Window { sources, monitors, end: none } }
-
-  sources.truncate(room)
-  end = Position { source_id: sources[room - 1].id, monitor_id: last_monitor.id }
-  Window { sources, monitors, end }
+  WindowRows { sources, monitors, room }
 }
 
 // ## Reading capability sets

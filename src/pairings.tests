@@ -112,23 +112,24 @@ test "each side of the list is narrowed by a filter or a saved search" {
 
 // With 1,000 monitors, a request looks at 100 sources. The few that can't reach the last monitor
 // are on both sides of those edges, and the third request finds none.
+const large_venue: [Sql] = [
+  """
+    insert into device (id, name, kind)
+    select n, n, case when n <= 400 then 'source' else 'monitor' end from generate_series(1, 1400) n
+    """,
+  """
+    insert into capability_set
+    select id,
+      (select jsonb_agg(mode) from (
+        select 640 as width, 480 as height, 60 as refresh_hz where id <> 1400
+        union select 800, 600, 60 where id not in (1, 100, 101, 199, 400)) mode),
+      false, 165000, now()
+    from device
+    """,
+]
+
 test "no pairing is lost between the requests that a large venue needs" {
-  inserts: [Sql] = [
-    """
-      insert into device (id, name, kind)
-      select n, n, case when n <= 400 then 'source' else 'monitor' end from generate_series(1, 1400) n
-      """,
-    """
-      insert into capability_set
-      select id,
-        (select jsonb_agg(mode) from (
-          select 640 as width, 480 as height, 60 as refresh_hz where id <> 1400
-          union select 800, 600, 60 where id not in (1, 100, 101, 199, 400)) mode),
-        false, 165000, now()
-      from device
-      """,
-  ]
-  main.with_rows(inserts, () => {
+  main.with_rows(large_venue, () => {
     installer = log_in("installer")
     expect installer.get("/pairings?below=1x1&after=199-1400").int_at("items.size") == 0
     expect all_pages(installer, "below=1x1")
@@ -136,5 +137,24 @@ test "no pairing is lost between the requests that a large venue needs" {
   })
 }
 
-// A window's first source may have no pairings left, so it needs two in order to make progress.
-expect max_pairings_per_request / devices.max_of_each_kind >= 2
+test "a page that fills up at the edge of its window is followed by the rest" {
+  main.with_rows(large_venue, () => {
+    installer = log_in("installer")
+
+    // Each of the first two pages ends on the last pairing that its request looks at.
+    expect all_pages(installer, "below=1x1&limit=2")
+      == ["1>1400", "100>1400", "101>1400", "199>1400", "400>1400"]
+
+    // With no target, a page fills before the end of a source, at its end, and just past it.
+    for (limit, next) in [(1, "100-1399"), (2, "100-1400"), (3, "101-401")] {
+      expect installer.get("/pairings?after=100-1398&limit={limit}").text_at("next") == next
+    }
+
+    // The window that starts at 301 holds the last source, and the one before it is one short.
+    expect installer.get("/pairings?below=1x1&after=300-0").text_at("next") == "399-1400"
+    last = installer.get("/pairings?below=1x1&after=301-0")
+    expect main.listed(last, "source.name") == ["400"] and not last.body.contains(`"next"`)
+  })
+}
+
+expect max_pairings_per_request / devices.max_of_each_kind >= pairing.min_room
