@@ -1,6 +1,8 @@
 // A source and a monitor, with what they'd agree on if they were patched together.
 must not panic
 
+part pairing_proofs
+
 import json { Json }
 import ./negotiation { Capabilities, Outcome }
 import ./timing { Mode }
@@ -39,6 +41,9 @@ fn Pairing.is_below(self, target: Mode) -> Bool {
 // A place in the list of all pairings, which is in order of source and then of monitor.
 pub data Position { source_id: Int, monitor_id: Int }
 pub Position is Ordered
+
+// Ids begin at 1, so every pairing is past this.
+pub const start: Position = Position { source_id: 0, monitor_id: 0 }
 
 pub fn position(source: Label, monitor: Label) -> Position {
   Position { source_id: source.id, monitor_id: monitor.id }
@@ -137,10 +142,19 @@ pub data Page { items: List<Pairing>, next: Position? }
 
 // What one request reads: every monitor, and the first sources whose ids are at least that of its
 // `after`. It looks at `room` of those sources, and there's one more if the venue has any beyond.
-pub data Window { sources: List<Side>, monitors: List<Side>, room: Size }
+pub type Window { sources: List<Side>, monitors: List<Side>, room: Room }
+  claim in_order(@sources) and in_order(@monitors)
 
 // The first source may have no pairings left, so it takes two to be sure of making progress.
 pub const min_room = 2
+pub type Room = Size where it >= min_room
+
+pub fn Window.new(take sources: List<Side>, take monitors: List<Side>, room: Room) -> Window {
+  // A proof can't see what a query returns, so this is checked on every call.
+  require ids_rise(sources), ids_rise(monitors)
+
+  Window { sources, monitors, room }
+}
 
 fn ids_rise(sides: [Side]) -> Bool {
   claim result == in_order(sides)
@@ -158,35 +172,43 @@ spec fn is_wanted(pairing: Pairing, target: Mode?) -> Bool {
   if target is some(mode) { pairing.is_below(mode) }
 }
 
-// Whether a page that runs from `after` to `next` is the one that has to list `at`.
-spec fn spans(after: Position, next: Position?, at: Position) -> Bool {
-  after < at and if next is some(end) { at <= end }
+// Whether `listed` has just the wanted pairings that are past `after`, up to and including `end` if
+// there is one, in order and once each.
+spec fn lists_exactly(
+  listed: [Pairing],
+  sources: [Side],
+  monitors: [Side],
+  target: Mode?,
+  after: Position,
+  end: Position?,
+) -> Bool {
+  in_order_and_once_each(listed)
+    and (every item in listed {
+      is_between(after, item.position(), end)
+        and is_wanted(item, target)
+        and any source in sources {
+          any monitor in monitors { item == pair(source, monitor) }
+        }
+    })
+    and every source in sources {
+      every monitor in monitors {
+        if is_between(after, position(source.label, monitor.label), end)
+            and is_wanted(pair(source, monitor), target) {
+          listed.has(pair(source, monitor))
+        }
+      }
+    }
+}
+
+spec fn is_between(after: Position, at: Position, end: Position?) -> Bool {
+  after < at and if end is some(last) { at <= last }
 }
 
 pub fn Window.page(self, target: Mode?, after: Position, limit: Size) -> Page {
-  // A proof can't see what a query returns, so these are checked on every call.
-  require ids_rise(@sources), ids_rise(@monitors)
-  require every source in @sources { source.label.id >= after.source_id }
-  require @room >= min_room, limit >= 1
-
-  // The page has just the wanted pairings from `after` to `next`, so pages meet and don't overlap.
-  claim result.items.size <= limit and in_order_and_once_each(result.items)
-  claim every listed in result.items {
-    spans(after, result.next, listed.position())
-      and is_wanted(listed, target)
-      and any source in @sources {
-        any monitor in @monitors { listed == pair(source, monitor) }
-      }
-  }
-
-  claim every source in @sources {
-    every monitor in @monitors {
-      if spans(after, result.next, position(source.label, monitor.label))
-          and is_wanted(pair(source, monitor), target) {
-        result.items.has(pair(source, monitor))
-      }
-    }
-  }
+  require @sources.is_empty() or @sources[0].label.id >= after.source_id
+  require limit >= 1
+  claim result.items.size <= limit
+  claim lists_exactly(result.items, @sources, @monitors, target, after, result.next)
 
   // Paging always moves on, and never passes a source that this request didn't look at.
   claim if result.next is some(next) { after < next }
@@ -201,8 +223,6 @@ pub fn Window.page(self, target: Mode?, after: Position, limit: Size) -> Page {
 
 // The last pairing that's looked at, if there are more beyond it.
 fn Window.end(self) -> Position? {
-  require @room >= min_room
-
   if @sources.size <= @room { return none }
   position(@sources[@room - 1].label, (try @monitors.last()).label)
 }

@@ -10,7 +10,7 @@ import server/verbs { Verbs }
 import ./access { Technician }
 import ./devices { Device, Kind }
 import ./negotiation { Capabilities, Kilohertz }
-import ./pairing { Label, Pairing, Position, Side, Window }
+import ./pairing { Label, Pairing, Position, Room, Side, Window }
 import ./search
 import ./timing { Hertz, Mode, Pixels }
 
@@ -64,7 +64,11 @@ fn list(
     none
   }
 
-  after = error.check_field("after", read_position(page.after else "0-0"), "must be a page's next")
+  after = if page.after is some(text) {
+    error.check_field("after", read_position(text), "must be a page's next")
+  } else {
+    pairing.start
+  }
 
   loaded = db.snapshot(tx => load_window(edit tx, technician, wanted, after))
   found = request.compute(() => loaded.decode().page(target, after, page.limit))
@@ -93,14 +97,10 @@ fn read_position(text: Str) -> Position? {
   Position { source_id: try source_id.to_int(), monitor_id: try (try monitor_id).to_int() }
 }
 
-data WindowRows { sources: List<Registered>, monitors: List<Registered>, room: Size }
+data WindowRows { sources: List<Registered>, monitors: List<Registered>, room: Room }
 
 fn WindowRows.decode(self) -> Window {
-  Window {
-    sources: @sources.map(each => each.side()),
-    monitors: @monitors.map(each => each.side()),
-    room: @room,
-  }
+  Window(@sources.map(each => each.side()), @monitors.map(each => each.side()), @room)
 }
 
 fn load_window(edit tx: Tx, technician: Technician, wanted: Survey, after: Position) -> WindowRows {
