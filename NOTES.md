@@ -4,6 +4,8 @@
 1. **Where does a mode's pixel clock come from?** A capability set has no timings. We use CTA-861's
    for the HD, 4K and 8K television formats and VESA CVT's for the rest, and CVT-RB (version 1) for
    reduced blanking. A device that uses another timing, such as DMT's, has a slightly different clock.
+   A mode that's only nearly of a standard aspect ratio, such as 848x480 or 1360x768, gets the
+   10-line sync of a custom one. If a device takes it for 16:9, our reduced clock can be a little high.
 2. **Which blanking does a pair prefer?** A set only says whether it accepts reduced blanking. A pair
    prefers it when both sides accept it. If either doesn't, it's never used.
 3. **What is "below a target"?** We use the spec's order: a smaller area, or the same area at a lower

@@ -99,19 +99,30 @@ fn cvt_clock_khz(mode: Mode) -> Int {
 // Version 1 of reduced blanking adds 160 pixels to a line, and at least 460 µs to a frame.
 fn cvt_reduced_clock_khz(mode: Mode) -> Int {
   width = mode.width.round_up(cell_width)
-  blank_time = 460 * mode.refresh_hz.units
-  porch_lines = 9
-  blank_lines = max(
-    blank_time * mode.height / (whole_frame - blank_time) + 1,
-    porch_lines + sync_lines(width, mode.height),
-  )
-
+  blank_lines = reduced_blank_lines(mode, sync_lines(width, mode.height))
   frame_pixels = (width + 160) * (mode.height + blank_lines)
   frame_pixels * mode.refresh_hz.units / (1_000_000 * clock_step_khz) * clock_step_khz
 }
 
+// Whether this many blank lines hold the sync and porches of 3 and 6, and take over 460 µs of the
+// frame.
+spec fn is_enough_blanking(lines: Int, mode: Mode, sync: Int) -> Bool {
+  lines >= 3 + sync + 6
+    and lines * 1_000_000_000 > 460 * mode.refresh_hz.units * (mode.height + lines)
+}
+
+fn reduced_blank_lines(mode: Mode, sync: SyncLines) -> Int {
+  claim is_enough_blanking(result, mode, sync) and not is_enough_blanking(result - 1, mode, sync)
+
+  blank_time = 460 * mode.refresh_hz.units
+  porch_lines = 9
+  max(blank_time * mode.height / (whole_frame - blank_time) + 1, porch_lines + sync)
+}
+
+type SyncLines = Int where 4 <= it <= 10
+
 // The length of the vertical sync tells the monitor the aspect ratio.
-fn sync_lines(width: Int, height: Pixels) -> Int {
+fn sync_lines(width: Int, height: Pixels) -> SyncLines {
   if width == height * 4 / 3 { return 4 }
   if width == height * 16 / 9 { return 5 }
   if width == height * 16 / 10 { return 6 }

@@ -26,6 +26,20 @@ expect mode(3840, 2160, 60).pixel_clock_khz(:reduced) == 533_250
 // With so few lines, the porches and the sync set the blanking: 240 + 9 + 4 lines of 480 pixels.
 expect mode(320, 240, 60).pixel_clock_khz(:reduced) == 7_250
 
+// So they do at a low refresh: 1080 + 9 + 5 lines of 2080 pixels.
+expect mode(1920, 1080, 24).pixel_clock_khz(:reduced) == 54_500
+
+test sync_lines {
+  1024, 768  => 4
+  1920, 1080 => 5
+  1920, 1200 => 6
+  1280, 1024 => 7
+  1280, 768  => 7
+  4096, 2160 => 10
+  1080, 1920 => 10
+  1360, 768  => 10  // It's only nearly 16:9. See the first question in NOTES.md.
+}
+
 test "television formats have the clocks that CTA-861 gives" {
   (width, height, at_60_hz) = each(
     (1280, 720, 74_250),
@@ -75,4 +89,67 @@ fn plain_cvt_khz(given: Mode) -> F64? {
 test "whole numbers give CVT's answer" (given: Mode) {
   exact = plain_cvt_khz(given) else return
   expect -0.001 < exact - F64(cvt_clock_khz(given)) < 250.001
+}
+
+// CVT's aspect ratios, each with the lines of vertical sync that stand for it.
+const aspect_ratios: [(Int, Int, Int)] = [(4, 3, 4), (16, 9, 5), (16, 10, 6), (5, 4, 7), (15, 9, 7)]
+
+// CVT's steps for reduced blanking, in floating point as the standard has them.
+fn plain_reduced_khz(given: Mode) -> F64 {
+  (width, height) = ((F64(given.width) / 8.0).ceil() * 8.0, F64(given.height))
+  ratio = aspect_ratios.first_where(
+    ((across, down, _)) => (height * F64(across) / F64(down)).floor() == width
+  )
+  sync = if ratio is some((_, _, lines)) { F64(lines) } else { 10.0 }
+  line_us = (1e9 / F64(given.refresh_hz.units) - 460.0) / height
+
+  // Without the 1e-10, a float could fall just short of a whole number of lines.
+  blank_lines = max((460.0 / line_us + 1e-10).floor() + 1.0, 3.0 + sync + 6.0)
+  millihertz = (width + 160.0) * (height + blank_lines) * F64(given.refresh_hz.units)
+  (millihertz / 250e6).floor() * 250.0
+}
+
+// A tiny mode gets the clock that its visible pixels need, where CVT would round below that.
+fn at_least_visible(given: Mode, khz: F64) -> F64 {
+  max(khz, (F64(given.width) * F64(given.height) * F64(given.refresh_hz.units) / 1e6).ceil())
+}
+
+fn has_plain_reduced_clock(given: Mode) -> Bool {
+  F64(given.pixel_clock_khz(:reduced)) == at_least_visible(given, plain_reduced_khz(given))
+}
+
+test "whole numbers give CVT's answer for reduced blanking" (given: Mode) {
+  expect has_plain_reduced_clock(given)
+}
+
+// A drawn mode seldom has one of the aspect ratios, and one line more or less is often lost when
+// the clock is rounded. So this tries each ratio at every height, and the widths on either side of
+// it.
+test "every aspect ratio has CVT's reduced clock, at low and high rates" {
+  rates: [Hertz] = [23.976, 24, 30, 60, 144]
+  (across, down, _) = each(aspect_ratios)
+  for height in 100..=4320 {
+    for offset in [-8, -1, 0, 1] {
+      for rate in rates {
+        given = mode(height * across / down + offset, height, rate)
+        expect has_plain_reduced_clock(given)
+      }
+    }
+  }
+}
+
+test "a mode that's next to a television format has CVT's standard clock" {
+  (width, height) = each((1280, 720), (1920, 1080), (3840, 2160), (4096, 2160), (7680, 4320))
+  neighbours = [
+    mode(width + 8, height, 60),
+    mode(width, height + 1, 60),
+    mode(width, height, 48),
+    mode(width, height, 59.95),
+    mode(width, height, 60.001),
+    mode(width, height, 240),
+  ]
+  for given in neighbours {
+    exact = plain_cvt_khz(given) else continue
+    expect F64(given.pixel_clock_khz(:standard)) == (exact / 250.0).floor() * 250.0
+  }
 }
