@@ -1,6 +1,7 @@
 import server/access_test { Customer }
 import server/request_search
 import server/scenarios
+import server/test_db
 import ./main { with_server }
 
 with scenarios
@@ -26,22 +27,43 @@ fn set_up_technician(name: Str) -> Customer {
   }
 }
 
-// This finds each route by itself, including any that's added later.
-test "technicians are kept apart, and out of the installer's routes" {
-  set_time_limit(5m)
-  access_test.run(with_server, set_up_technician, [
-    :shared("GET /devices/*"),
-    :shared("GET /pairings/*"),
-    :untested("PUT /capabilities"),  // Only a device may call it. See registration.tests.
-  ])
-}
-
 fn set_up_technician_and_device(name: Str) -> Customer {
   var customer = set_up_technician(name)
   device = main.add_device(customer.staff[0], "{name}'s spare", "monitor")
   _ = main.register(device, ["1920x1080@60", "1280x720@59.94"], 165_000)
   customer.people.push(device.client)
   customer
+}
+
+// The access test can't tell that a device is signed in, since it may read nothing. So these rules
+// can't be about a working key, and registration.tests has those.
+fn set_up_with_rules(name: Str) -> Customer {
+  var customer = set_up_technician_and_device(name)
+  (technician, installer) = (copy customer.people[0], copy customer.staff[0])
+  retired = main.add_device(installer, "{name}'s retired", "source")
+  _ = main.register(retired, ["1280x720@60"], 165_000)
+  _ = installer.delete("/devices/{retired.id}/key")
+  customer.refused = [
+    (technician, "PUT /capabilities"),
+    (installer, "PUT /capabilities"),
+    (retired.client, "/* except /login /healthz"),
+  ]
+  customer.never_changes = [
+    ([technician], "select * from capability_set order by device_id"),
+    ([technician], "select * from device order by id"),
+  ]
+  customer
+}
+
+// This finds each route by itself, including any that's added later.
+test "technicians and devices are kept apart, and out of the installer's routes" {
+  set_time_limit(5m)
+  access_test.run(
+    with_server,
+    set_up_with_rules,
+    [:shared("GET /devices/*"), :shared("GET /pairings/*")],
+    read_rows: test_db.rows,
+  )
 }
 
 test "no request gets a 500" (seed: request_search.Seed) {

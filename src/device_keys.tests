@@ -1,3 +1,4 @@
+import json
 import tasks
 import server/scenarios { TestClient }
 import ./main { add_device, log_in, request_key, with_key, with_server }
@@ -32,6 +33,17 @@ test "a key ends when it's replaced or revoked, and other devices keep theirs" {
     expect can_register(renewed) and not can_register(stage.client)
     expect installer.delete("/devices/{stage.id}/key").status() == 204
     expect can_register(foyer.client) and not can_register(renewed)
+  })
+}
+
+test "a key outlasts the session and the password that made it" {
+  with_server(() => {
+    installer = log_in("installer")
+    stage = add_device(installer, "Stage", "source")
+    body = json.object().put("password", main.password).put("new_password", "a newer one").finish()
+    expect installer.post("/password", body).status() == 200
+    scenarios.move_clock(400 * 24h)
+    expect can_register(stage.client)
   })
 }
 

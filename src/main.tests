@@ -38,13 +38,13 @@ pub fn request_key(installer: TestClient, id: Int) -> Reply {
   installer.post("/devices/{id}/key", json.object().put("password", password).finish())
 }
 
-pub fn with_key(issued: Reply) -> TestClient {
-  as_user("device").with_header("authorization", "Bearer {issued.text_at("key")}")
+pub fn with_key(issued: Reply, name: Str = "device") -> TestClient {
+  as_user(name).with_header("authorization", "Bearer {issued.text_at("key")}")
 }
 
 pub fn add_device(installer: TestClient, name: Str, kind: Str) -> TestDevice {
   id = enroll(installer, name, kind).int_at("id")
-  TestDevice { id, client: with_key(request_key(installer, id)) }
+  TestDevice { id, client: with_key(request_key(installer, id), name) }
 }
 
 // Each mode is written like "1920x1080@59.94". It's not checked, so that a test can send a bad one.

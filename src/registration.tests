@@ -1,5 +1,6 @@
 import tasks
 import server/scenarios { anonymous, kill, start }
+import server/test_db
 import ./main { add_device, capabilities, log_in, register, with_server }
 
 with scenarios
@@ -40,6 +41,58 @@ test "a key replaces its own set, and nobody else can" {
 
     expect installer.get("/devices/{foyer.id}").body == before
     expect installer.get("/devices/{stage.id}").int_at("max_pixel_clock_khz") == 25_000
+  })
+}
+
+test "a key is refused by every other route, and changes nothing there" {
+  with_server(() => {
+    installer = main.set_up_venue()
+    ann = main.add_technician(installer, "ann")
+    ann_id = installer.get("/technicians").text_at("items.0.id")
+    extra = add_device(installer, "Extra", "source")
+    before = test_db.rows("select * from capability_set order by device_id")
+    for route in [
+      "GET /devices",
+      "POST /devices",
+      "GET /devices/1",
+      "DELETE /devices/1",
+      "POST /devices/1/key",
+      "DELETE /devices/1/key",
+      "GET /pairings",
+      "GET /pairings/1/3",
+      "GET /searches",
+      "PUT /searches/a",
+      "DELETE /searches/a",
+      "GET /technicians",
+      "POST /technicians",
+      "DELETE /technicians/ANN",
+      "POST /password",
+      "POST /logout",
+    ] {
+      (method, path) = route.cut(' ')
+      expect extra.client.call(method, (path else "").replace("ANN", ann_id), "").status() == 401
+    }
+
+    expect test_db.rows("select * from capability_set order by device_id") == before
+    expect ann.get("/searches").status() == 200 and register(extra, [], 1).status() == 204
+  })
+}
+
+// Boxes of one model may well send the same idempotency key, with the same set.
+test "one device's idempotency key doesn't answer for another's, or undo a later set" {
+  with_server(() => {
+    installer = log_in("installer")
+    devices = [add_device(installer, "Stage", "source"), add_device(installer, "Spare", "source")]
+    body = capabilities(["640x480@60"], 25_000)
+    for device in devices {
+      booting = device.client.with_header("idempotency-key", "first-boot")
+      expect booting.put("/capabilities", body).status() == 204
+      expect installer.get("/devices/{device.id}").int_at("max_pixel_clock_khz") == 25_000
+
+      expect register(device, [], 1).status() == 204
+      expect booting.put("/capabilities", body).status() == 204
+      expect installer.get("/devices/{device.id}").int_at("max_pixel_clock_khz") == 1
+    }
   })
 }
 
