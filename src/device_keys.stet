@@ -21,6 +21,12 @@ data Confirmation is Json { password: Password }
 
 // A key outlasts the session that made it, so a stolen session alone mustn't be enough to make one.
 fn issue(installer: Installer, request: Request, id: Int, form: Confirmation) -> Response {
+  claim before api_keys_sql.add {
+    any members.confirm_caller(_, _, password, _) returned _ { password == form.password }
+  }
+
+  claim before api_keys_sql.device_key_rights(device_id) { device_id == "{id}" }
+
   caller = http.caller_of_staff(installer)
   members.confirm_caller(request, caller, form.password, accounts)
   idempotency_sql.write(request, caller, tx => {

@@ -4,6 +4,7 @@
 import cores
 import settings
 import system
+import server/api_keys_sql
 import server/config
 import server/db { Db }
 import server/http
@@ -19,6 +20,25 @@ import ./pairings
 import ./registration
 import ./saved_searches
 import ./search
+
+// A set is only saved for the device whose key was checked, and locked, in the same transaction.
+claim before registration.save_set(_, device, _) inside db.change {
+  any api_keys_sql.lock_device(_, _) returned id { id.to_int() == device.id }
+}
+
+// A key is only made for a device, whose earlier keys end in the same transaction.
+claim before api_keys_sql.add(_, _, _, _, _, rights, _, _, _) inside db.change {
+  any api_keys_sql.device_key_rights(id) returned made {
+    identical(made, rights)
+      and any api_keys_sql.revoke_device_keys(_, revoked, only_key) returned _ {
+        revoked == id and only_key is none
+      }
+  }
+}
+
+// Nothing else saves a set or makes a key, so those functions' claims cover every route.
+claim never uses access.own_device except [registration.replace_set]
+claim never uses api_keys_sql.add except [device_keys.issue]
 
 fn add_routes(edit router: http.Router<Text>) {
   accounts.add_routes(edit router)

@@ -1,9 +1,10 @@
 // A device registers its capability set, in place of any that it had.
 import json { Json }
+import server/api_keys_sql
 import server/db { Tx }
 import server/http { SignedIn }
 import server/verbs { Verbs }
-import ./access
+import ./access { OwnDevice }
 import ./negotiation { Kilohertz }
 import ./timing { Mode }
 
@@ -21,12 +22,23 @@ data Registration is Json {
 }
 
 fn replace_set(caller: SignedIn<Text>, edit tx: Tx, new: Registration) {
+  // It's the caller's key that names the device, and all that they sent is saved in one step.
+  claim before api_keys_sql.lock_device(_, signer) { identical(signer, caller) }
+  claim before save_set(_, _, saved) { saved == new }
+  claim if succeeds { save_set.calls.size == 1 }
+
   device = access.own_device(edit tx, caller)
-  modes = json.AsText(Set.of(new.modes).keys())
+  save_set(edit tx, device, new)
+}
+
+fn save_set(edit tx: Tx, device: OwnDevice, new: Registration) {
+  // A new field won't compile until it's listed here. Both halves of the statement need it too.
+  Registration { modes: listed, accepts_reduced_blanking, max_pixel_clock_khz } = new
+  modes = json.AsText(Set.of(listed).keys())
   tx.execute("""
     insert into {device.capability_set}
       (device_id, modes, accepts_reduced_blanking, max_pixel_clock_khz, registered_at)
-    values ({device.id}, {modes}, {new.accepts_reduced_blanking}, {new.max_pixel_clock_khz}, now())
+    values ({device.id}, {modes}, {accepts_reduced_blanking}, {max_pixel_clock_khz}, now())
     on conflict (device_id) do update set
       modes = excluded.modes,
       accepts_reduced_blanking = excluded.accepts_reduced_blanking,
