@@ -1,3 +1,4 @@
+import sim
 import tasks
 import server/scenarios { anonymous }
 import ./main { log_in, with_rows, with_server }
@@ -29,7 +30,10 @@ test "of three enrollments at once, only one gets the last place" {
   })
 }
 
-test "a device that's removed loses its key and its pairings, even while it registers" {
+// Each seed runs the tasks in another order.
+test "a device that's removed loses its key and its pairings, even while it registers" (
+  _seed: sim.Seed,
+) {
   with_server(() => {
     installer = main.set_up_venue()
     old = main.add_device(installer, "Old", "source")

@@ -1,7 +1,10 @@
+import concurrency_check
+import random { Rng }
+import sim
 import tasks
-import server/scenarios { anonymous, kill, start }
+import server/scenarios { Reply, TestClient, anonymous, kill, start }
 import server/test_db
-import ./main { add_device, capabilities, log_in, register, with_server }
+import ./main { TestDevice, add_device, capabilities, log_in, register, with_server }
 
 with scenarios
 
@@ -113,7 +116,8 @@ test "a set that's refused leaves the last one" {
   })
 }
 
-test "while devices register at once, nobody sees a mix of two sets" {
+// Each seed runs the tasks in another order.
+test "while devices register at once, nobody sees a mix of two sets" (_seed: sim.Seed) {
   with_server(() => {
     installer = log_in("installer")
     devices = [add_device(installer, "Stage", "source"), add_device(installer, "Foyer", "monitor")]
@@ -129,5 +133,135 @@ test "while devices register at once, nobody sees a mix of two sets" {
         0
       })
     })
+  })
+}
+
+// ## Races
+
+// Each field of a set shows its version, so a mix of two sets is like no set at all. No mode fits
+// its ceiling, so a pairing names both sides' versions.
+fn versioned(version: Int) -> Text {
+  capabilities(["{version}x1000@1000"], version, version % 2 == 0)
+}
+
+fn version_shown(shown: Reply) -> Int {
+  version = shown.int_at("max_pixel_clock_khz")
+  expect shown.json_at("modes")
+    == `[{"width":` + "{version}" + `,"height":1000,"refresh_hz":1000.000}]`
+  expect shown.json_at("accepts_reduced_blanking") == "{version % 2 == 0}"
+  version
+}
+
+// Device 0 is a source, and device 1 is a monitor.
+type Step = register(Int, Int) | revoke(Int) | remove(Int) | show(Int) | ask | list
+
+// A reply's status, and the versions that it shows.
+data Seen { status: Int, versions: List<Int> = [] }
+
+fn versions_in(reply: Reply, pairing_at: Str) -> List<Int> {
+  ["source", "monitor"].map(side => reply.int_at("{pairing_at}result.{side}_max_pixel_clock_khz"))
+}
+
+fn send(step: Step, installer: TestClient, devices: [TestDevice]) -> Seen {
+  reply = match step {
+    :register(at, version) => devices[at].client.put("/capabilities", versioned(version))
+    :revoke(at) => installer.delete("/devices/{devices[at].id}/key")
+    :remove(at) => installer.delete("/devices/{devices[at].id}")
+    :show(at) => installer.get("/devices/{devices[at].id}")
+    :ask => installer.get("/pairings/{devices[0].id}/{devices[1].id}")
+    :list => installer.get("/pairings")
+  }
+
+  if reply.status() != 200 { return Seen { status: reply.status() } }
+  versions: List<Int> = match step {
+    :show(_) => [version_shown(reply)]
+    :list => if reply.int_at("items.size") == 0 { [] } else { versions_in(reply, "items.0.") }
+    else => versions_in(reply, "")
+  }
+
+  Seen { status: 200, versions }
+}
+
+// The venue, if requests were handled one at a time. A device that's removed has no version.
+data OneAtATime { versions: [Int?; 2] = [some(1), some(2)], has_key: [Bool; 2] = [true, true] }
+
+fn OneAtATime.handle(edit self, step: Step) -> Seen {
+  match step {
+    :register(at, version) => {
+      if not @has_key[at] { return Seen { status: 401 } }
+      @versions[at] = version
+      Seen { status: 204 }
+    }
+    :revoke(at) | :remove(at) => {
+      if @versions[at] is none { return Seen { status: 404 } }
+      @has_key[at] = false
+      if step is :remove(_) { @versions[at] = none }
+      Seen { status: 204 }
+    }
+    :show(at) => Seen { status: 200, versions: [@versions[at] else return Seen { status: 404 }] }
+    :ask | :list => {
+      [some(source), some(monitor)] = @versions
+        else return Seen { status: if step is :ask { 404 } else { 200 } }
+
+      Seen { status: 200, versions: [source, monitor] }
+    }
+  }
+}
+
+// Two callers register, one reads, and the last may end a key.
+fn draw_callers(edit rng: Rng) -> List<List<Step>> {
+  var callers = List.filled(4, List<Step>())
+  for i in 0..6 { callers[i % 2].push(:register(rng.below(2), i + 3)) }
+  reads: [Step] = [:show(0), :show(1), :ask, :list]
+  for _ in 0..6 { callers[2].push(reads[rng.below(reads.size)]) }
+  endings: [Step] = [:revoke(0), :remove(1), :ask]
+  callers[3] = [:show(rng.below(2)), :show(rng.below(2)), endings[rng.below(endings.size)]]
+  callers
+}
+
+test "requests that overlap act as if they came one at a time" (seed: sim.Seed) {
+  set_time_limit(2m)
+  var rng = random.new(seed)
+  callers = draw_callers(edit rng)
+  with_server(() => {
+    installer = log_in("installer")
+    devices = [add_device(installer, "Stage", "source"), add_device(installer, "Foyer", "monitor")]
+    for at in 0..2 {
+      expect send(:register(at, at + 1), installer, devices).status == 204
+    }
+
+    pace = concurrency_check.Timing { gaps: [0s, 1ms, 2ms] }
+    var calls = simulate(only: [], () => tasks.map_index(callers.size, i => {
+      callers[i].map(
+        step => concurrency_check.call(step, pace, sent => send(sent, installer, devices))
+      )
+    }))
+
+    // Only these last reads would show a registration that was lost.
+    last: [Step] = [:show(0), :show(1)]
+    calls.push(
+      last.map(step => concurrency_check.call(step, pace, sent => send(sent, installer, devices)))
+    )
+    history = concurrency_check.merge(calls)
+    expect history.all(call => call.result is not none)
+    expect concurrency_check.find_violation(OneAtATime {}, history, (venue, call) => {
+      call.result == venue.handle(call.request)
+    }) is none
+  })
+}
+
+test "whatever fails, a device has all of its old set or all of its new one" {
+  set_time_limit(2m)
+  with_server(() => {
+    installer = log_in("installer")
+    stage = add_device(installer, "Stage", "source")
+    expect stage.client.put("/capabilities", versioned(1)).status() == 204
+
+    reply = simulate(() => stage.client.put("/capabilities", versioned(2)))
+    version = version_shown(installer.get("/devices/{stage.id}"))
+    expect version == 2 or (version == 1 and reply.end is not :status(204))
+
+    expect stage.client.put("/capabilities", versioned(3)).status() == 204
+    expect version_shown(installer.get("/devices/{stage.id}")) == 3
   })
 }
