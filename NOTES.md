@@ -37,4 +37,6 @@
 - A device's or a search's name has 1 to 100 characters. No two devices have the same one.
 - A filter is checked when it's saved, and can then have up to 4,000 characters. A search may mention
   `modes` up to 20 times. If a request has both a filter and a saved search, a device has to pass both.
+- A sort puts a missing value after any other, or before if it's descending. By a field of `modes`,
+  a device's smallest counts, or its largest if descending. Ties go by id, in the last key's direction.
 - A technician's saved searches are deleted with their account.

@@ -1,4 +1,8 @@
+import json
+import random
+import sim
 import server/scenarios { Reply, TestClient }
+import ./drawn
 import ./main { listed, set_up_venue, with_server }
 
 with scenarios
@@ -49,5 +53,55 @@ test "results are sorted and paged" {
     last = installer.get("{path}&after={first.text_at("next")}")
     expect listed(last, "name") == ["Stage", "Spare"] and not last.body.contains("next")
     expect listed(installer.get("/devices?sort=modes.height&limit=1"), "name") == ["Laptop"]
+  })
+}
+
+data SortKey { field: drawn.Field, is_descending: Bool }
+
+// Of a device's modes, the one that would come first counts. A null is larger than any value.
+fn sort_value(device: drawn.Device, key: SortKey) -> (Bool, (Int, Text)) {
+  values = device.values(key.field).map(value => value.key).sorted()
+  if key.is_descending and values.last() is some(largest) { return (false, largest) }
+  (false, values.first() else return (true, (0, "")))
+}
+
+fn comes_before(a: drawn.Device, b: drawn.Device, keys: [SortKey]) -> Bool {
+  for key in keys {
+    (ours, theirs) = (sort_value(a, key), sort_value(b, key))
+    if ours != theirs { return (ours < theirs) != key.is_descending }
+  }
+
+  if keys.last() is some(last) and last.is_descending { a.id > b.id } else { a.id < b.id }
+}
+
+fn plain_item(device: drawn.Device) -> Text {
+  item = json.object().put("id", device.id).put("name", device.name).put("kind", device.kind)
+  offer = device.offer else return item.finish()
+  item
+    .put("accepts_reduced_blanking", offer.accepts_reduced)
+    .put("max_pixel_clock_khz", offer.ceiling)
+    .put("registered_at", offer.registered_at)
+    .finish()
+}
+
+test "in a drawn venue, the pages of a search add up to a plain list" (seed: sim.Seed) {
+  set_time_limit(2m)
+  with_server(() => {
+    var rng = random.new(seed)
+    installer = main.log_in("installer")
+    ann = main.add_technician(installer, "ann")
+    devices = drawn.venue(edit rng, installer)
+    for _ in 0..20 {
+      query = drawn.narrowing(edit rng, ann, devices)
+      keys = rng.sample(drawn.Field.all, rng.below(4))
+        .map(field => SortKey { field, is_descending: rng.chance(0.5) })
+      sort = keys.map(key => "{if key.is_descending { "-" } else { "" }}{key.field.path}").join(",")
+
+      var expected = devices.filter(device => query.ids.has(device.id))
+      expected.sort_with((a, b) => comes_before(a, b, keys))
+      limit = drawn.pick(edit rng, [1, 2, 3, 100])
+      expect drawn.all_items(ann, "/devices?sort={sort}{query.text}", limit)
+        == expected.map(device => plain_item(device))
+    }
   })
 }
