@@ -1,6 +1,10 @@
+import random
+import sim
 import sql
 import server/scenarios { TestClient }
+import ./drawn { Offer }
 import ./main { add_device, log_in, register, with_server }
+import ./timing { Blanking }
 
 with scenarios
 
@@ -158,3 +162,113 @@ test "a page that fills up at the edge of its window is followed by the rest" {
 }
 
 expect max_pairings_per_request / devices.max_of_each_kind >= pairing.min_room
+
+// ## Against a plain answer
+// It's written from the spec, and shares only the pixel clock with the server.
+
+data Choice { mode: Mode, blanking: Blanking }
+
+fn plain_choice(source: Offer, monitor: Offer) -> Choice? {
+  var usable = List<Choice>()
+  for mode in source.modes.filter(mode => monitor.modes.has(mode)) {
+    for blanking in Blanking.all {
+      clock = mode.pixel_clock_khz(blanking)
+      is_accepted = blanking == :standard or (source.accepts_reduced and monitor.accepts_reduced)
+      if is_accepted and clock <= source.ceiling and clock <= monitor.ceiling {
+        usable.push(Choice { mode, blanking })
+      }
+    }
+  }
+
+  usable.sort_by(choice => choice.mode.width)
+  usable.sort_by(choice => choice.blanking == :reduced)
+  usable.sort_by(choice => choice.mode.refresh_hz.units)
+  usable.sort_by(choice => choice.mode.width * choice.mode.height)
+  usable.last()
+}
+
+fn plain_result(source: Offer, monitor: Offer) -> Text {
+  choice = plain_choice(source, monitor) else {
+    is_any_common = source.modes.any(mode => monitor.modes.has(mode))
+    return json.object()
+      .put("outcome", "no_mode")
+      .put("reason", if is_any_common { "over_ceiling" } else { "nothing_in_common" })
+      .put("source_max_pixel_clock_khz", source.ceiling)
+      .put("monitor_max_pixel_clock_khz", monitor.ceiling)
+      .finish()
+  }
+
+  json.object()
+    .put("outcome", "agreed")
+    .put("mode", choice.mode)
+    .put("blanking", choice.blanking.name)
+    .put("pixel_clock_khz", choice.mode.pixel_clock_khz(choice.blanking))
+    .finish()
+}
+
+data PlainPairing { source_id: Int, monitor_id: Int, choice: Choice?, body: Text }
+
+fn plain_pairings(venue: [drawn.Device]) -> List<PlainPairing> {
+  var all = List<PlainPairing>()
+  for source in venue.filter(device => device.kind == "source") {
+    for monitor in venue.filter(device => device.kind == "monitor") {
+      (some(sent), some(shown)) = (source.offer, monitor.offer) else continue
+      body = `{"source":`
+        + plain_label(source)
+        + `,"monitor":`
+        + plain_label(monitor)
+        + `,"result":`
+        + plain_result(sent, shown)
+        + "}"
+      all.push(PlainPairing {
+        source_id: source.id,
+        monitor_id: monitor.id,
+        choice: plain_choice(sent, shown),
+        body,
+      })
+    }
+  }
+
+  all
+}
+
+fn plain_label(device: drawn.Device) -> Text {
+  json.object().put("id", device.id).put("name", device.name).finish()
+}
+
+fn falls_short(choice: Choice?, target: Mode, counts_refresh: Bool) -> Bool {
+  got = choice?.mode else return true
+  spare_pixels = got.width * got.height - target.width * target.height
+  spare_pixels < 0 or (spare_pixels == 0 and counts_refresh and got.refresh_hz < target.refresh_hz)
+}
+
+test "in a drawn venue, each pairing and each list of them is the plain answer" (seed: sim.Seed) {
+  set_time_limit(2m)
+  with_server(() => {
+    var rng = random.new(seed)
+    installer = log_in("installer")
+    ann = main.add_technician(installer, "ann")
+    venue = drawn.venue(edit rng, installer)
+    all = plain_pairings(venue)
+    for plain in all {
+      expect ann.get("/pairings/{plain.source_id}/{plain.monitor_id}").body == plain.body
+    }
+
+    expect drawn.all_items(ann, "/pairings?below=", 7) == all.map(plain => plain.body)
+    for _ in 0..10 {
+      sources = drawn.narrowing(edit rng, ann, venue, "source_")
+      monitors = drawn.narrowing(edit rng, ann, venue, "monitor_")
+      (target, counts_refresh) = (drawn.pick(edit rng, drawn.modes), rng.chance(0.7))
+      below = if counts_refresh { drawn.written(target) } else { "{target.width}x{target.height}" }
+      expected = all.filter(plain => {
+        sources.ids.has(plain.source_id)
+          and monitors.ids.has(plain.monitor_id)
+          and falls_short(plain.choice, target, counts_refresh)
+      })
+
+      limit = drawn.pick(edit rng, [1, 2, 3, 1_000])
+      expect drawn.all_items(ann, "/pairings?below={below}{sources.text}{monitors.text}", limit)
+        == expected.map(plain => plain.body)
+    }
+  })
+}
