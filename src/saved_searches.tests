@@ -1,6 +1,7 @@
 import tasks
 import server/scenarios
 import server/test_db
+import server/two_worlds
 import ./main { add_technician, listed, log_in, save_search, set_up_venue, with_server }
 
 with scenarios
@@ -53,5 +54,22 @@ test "of three searches saved at once, only one gets the last place" {
     statuses = tasks.map_index(3, i => save_search(installer, "last{i}", "").status())
     expect statuses.sorted() == [204, 409, 409]
     expect save_search(installer, "1", "id = 1").status() == 204
+  })
+}
+
+test "nobody else can tell what a technician has saved" {
+  set_time_limit(5m)
+  two_worlds.run(with_server, worlds => {
+    installer = set_up_venue()
+    (ann, bo) = (add_technician(installer, "ann"), add_technician(installer, "bo"))
+    _ = save_search(bo, "mine", "id = 2")
+    _ = worlds.secretly(owner: ann, outsiders: [bo, scenarios.anonymous()], () => {
+      save_search(ann, "rigging", "id = 1")
+    })
+
+    worlds.also_get([
+      "/searches?limit=1", "/devices?search=rigging", "/pairings?source_search=rigging",
+      "/pairings?monitor_search=rigging",
+    ])
   })
 }
