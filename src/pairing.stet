@@ -105,7 +105,6 @@ fn survey(
 
   var found = List<Pairing>()
   for i, source in sources {
-    invariant if in_order(sources) and in_order(monitors) { in_order_and_once_each(found) }
     invariant if in_order(sources) {
       every later in i..sources.size {
         every listed in found { listed.source.id < sources[later].label.id }
@@ -113,11 +112,6 @@ fn survey(
     }
 
     for j, monitor in monitors {
-      invariant if in_order(sources) and in_order(monitors) { in_order_and_once_each(found) }
-      invariant if in_order(sources) {
-        every listed in found { listed.source.id <= source.label.id }
-      }
-
       invariant if in_order(sources) and in_order(monitors) {
         every later in j..monitors.size {
           all_before(found, source.label.id, monitors[later].label.id)
@@ -160,8 +154,6 @@ fn ids_rise(sides: [Side]) -> Bool {
   claim result == in_order(sides)
 
   for j in 1..sides.size {
-    invariant in_order(sides.first_items(j))
-
     if sides[j - 1].label.id >= sides[j].label.id { return false }
   }
 
