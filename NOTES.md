@@ -21,6 +21,7 @@
 4. A device's key replaces its own capability set and nobody else's.
 5. Registering again replaces the whole set at once. Nobody sees a mix of the old and the new.
 6. When I page through the pairings below a target, I get every one of them, once, and no others.
+7. No other technician can see my saved searches, or tell that I have one.
 
 ## Other rules that a user would notice
 - Modes match exactly, so 59.94 Hz and 60 Hz are different. A mode that's listed twice counts once.
@@ -29,6 +30,7 @@
 - A set has up to 256 modes, and may have none. One that's refused leaves the last in place.
 - A device that hasn't registered is in no list of pairings, and asking about it gets 409
   `not_registered`. The filter `registered_at = null` finds such devices.
+- A device's key doesn't expire, and goes on working when the installer changes their password.
 - Revoking or replacing a device's key keeps its set. Removing the device doesn't.
 - Pairings are listed by source id and then monitor id. Each page uses the sets as they are when it's
   asked for, and looks at up to 100,000 pairings. A target with no refresh only compares areas.

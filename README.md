@@ -58,10 +58,23 @@ Proved for any two capability sets (src/negotiation.stet):
 - There's no mode only if none fits. The result then has each side's ceiling, and the right reason.
 - Neither side is sent more visible pixels a second than its ceiling.
 
-Proved for any lists of sources and monitors in order of id (src/pairing.stet): a page has only their pairings that are below the target, and skips none before its end.
+Proved of the pixel clock (src/timing.stet): reduced blanking adds the fewest lines that hold the sync and the porches and last over 460 µs. The length of that sync, and the clock itself, are only tested.
+
+Proved for any sources and monitors, target and page size (src/pairing.stet, src/pairing_proofs.stet):
+- A page has just the pairings below the target from its `after` to its `next`, in order and once each. `next` always moves on, never passes a source that wasn't looked at, and reads back as it was written.
+- Following `next` comes to an end. If no set changes meanwhile, it lists every pairing below the target once, and no others.
+
+That second proof has a model in place of the queries. That they return the right devices is only tested, and that they return them in order is checked on every call.
+
+Proved of every route (src/main.stet, src/registration.stet, src/device_keys.stet):
+- A set is only saved for the device that the caller's key belongs to, and that key is locked in the same transaction. A registration that succeeds makes one call to save all that it sent.
+- A key is only made after the caller's password is confirmed, for the device in the path, and in the transaction that revokes that device's earlier keys.
+
+These say which calls are made, and can't see what the SQL or the server library does. Each write is also checked as it runs, and refused if its row is another device's.
 
 Only tested:
-- The pixel clocks that those proofs rely on. They're compared with well-known CVT and CTA-861 figures, but not with real hardware.
-- That a key replaces only its own set, and replaces all of it at once, and every other rule about who may do what.
-- Searches, reading sets from the database, writing replies, and carrying a list on from one page to the next.
+- The pixel clocks that the proofs rely on. They're compared with well-known CVT and CTA-861 figures, and with CVT's formulas for both blankings, but not with real hardware or the standards' own text.
+- That the SQL replaces the right set, and all of it at once. Registrations race with reads, revocations and removals, and meet crashes and lost replies (src/registration.tests).
+- Who may call each route (src/access.tests), and that no reply to another technician depends on a saved search (src/saved_searches.tests). A device's key is tried on a list of the other routes, so add a new route to that list in src/registration.tests.
+- Searches, sorts and their pages, and the pairings that the routes return. They're compared with plain answers on drawn venues of up to 14 devices, and the edges of a request's 100,000 pairings are tried on one venue of 1,400.
 - The largest venue, of 4,000 devices with 256 modes each, where a page of pairings takes about a second (test/largest_venue.py).
