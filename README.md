@@ -60,7 +60,7 @@ Proved for any two capability sets (src/negotiation.stet):
 
 Proved of the pixel clock (src/timing.stet): reduced blanking adds the fewest lines that hold the sync and the porches and last over 460 µs. The length of that sync, and the clock itself, are only tested.
 
-Proved for any sources and monitors, target and page size (src/pairing.stet, src/pairing_proofs.stet):
+Proved for any target and page size, and any sources and monitors in order of id from 1 (src/pairing.stet, src/pairing_proofs.stet):
 - A page has just the pairings below the target from its `after` to its `next`, in order and once each. `next` always moves on, never passes a source that wasn't looked at, and reads back as it was written.
 - Following `next` comes to an end. If no set changes meanwhile, it lists every pairing below the target once, and no others.
 
@@ -70,7 +70,7 @@ Proved of every route (src/main.stet, src/registration.stet, src/device_keys.ste
 - A set is only saved for the device that the caller's key belongs to, and that key is locked in the same transaction. A registration that succeeds makes one call to save all that it sent.
 - A key is only made after the caller's password is confirmed, for the device in the path, and in the transaction that revokes that device's earlier keys.
 
-These say which calls are made, and can't see what the SQL or the server library does. Each write is also checked as it runs, and refused if its row is another device's.
+These say which calls are made, and can't see what the SQL or the server library does. Each write of a set is also checked as it runs, and refused if its row is another device's.
 
 Only tested:
 - The pixel clocks that the proofs rely on. They're compared with well-known CVT and CTA-861 figures, and with CVT's formulas for both blankings, but not with real hardware or the standards' own text.
