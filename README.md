@@ -77,4 +77,4 @@ Only tested:
 - That the SQL replaces the right set, and all of it at once. Registrations race with reads, revocations and removals, and meet crashes and lost replies (src/registration.tests).
 - Who may call each route (src/access.tests), and that no reply to another technician depends on a saved search (src/saved_searches.tests). A device's key is tried on a list of the other routes, so add a new route to that list in src/registration.tests.
 - Searches, sorts and their pages, and the pairings that the routes return. They're compared with plain answers on drawn venues of up to 14 devices, and the edges of a request's 100,000 pairings are tried on one venue of 1,400.
-- The largest venue, of 4,000 devices with 256 modes each, where a page of pairings takes about a second (test/largest_venue.py).
+- The largest venue, of 4,000 devices with 256 modes each, where a page of pairings takes one to three seconds (test/largest_venue.py).
