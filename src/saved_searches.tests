@@ -26,6 +26,20 @@ test "a saved search is run, narrowed, replaced and deleted" {
   })
 }
 
+test "a search's name may have a slash, or anything else that's escaped in a path" {
+  with_server(() => {
+    ann = add_technician(set_up_venue(), "ann")
+    for name in ["4K/60", "/", "a/../b", "100% of 50%2F", "Écran? #1 & 2+", `a\b`] {
+      escaped = name.percent_encode()
+      expect save_search(ann, escaped, "id = 1").status() == 204
+      expect listed(ann.get("/searches"), "name") == [name]
+      expect listed(ann.get("/devices?search={escaped}"), "name") == ["Stage"]
+      expect ann.delete("/searches/{escaped}").status() == 204
+      expect ann.get("/devices?search={escaped}").status() == 404
+    }
+  })
+}
+
 test "a technician's searches are their own, and go when they do" {
   with_server(() => {
     installer = log_in("installer")
