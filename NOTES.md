@@ -37,6 +37,8 @@
 - A page has up to 1,000 pairings, or 100 devices or searches.
 - A venue has up to 2,000 sources and 2,000 monitors, and a technician up to 1,000 saved searches.
 - A device's or a search's name has 1 to 100 characters. No two devices have the same one.
+- A search's name is sent in a path, where a slash is `%2F`. It can't have a control character, and
+  neither it nor a part of it between slashes can be `.` or `..`.
 - A filter is checked when it's saved, and can then have up to 4,000 characters. A search may mention
   `modes` up to 20 times. If a request has both a filter and a saved search, a device has to pass both.
 - A sort puts a missing value after any other, or before if it's descending. By a field of `modes`,

@@ -3,7 +3,7 @@ import error
 import json { Json }
 import sql { Row }
 import server/db { Page, Tx }
-import server/http
+import server/http { WithSlashes }
 import server/owned
 import server/row
 import server/verbs { Verbs }
@@ -12,8 +12,8 @@ import ./search
 
 pub fn add_routes(edit router: http.Router<Text>) {
   router.read("GET /searches", list)
-  router.change("PUT /searches/:name", save)
-  router.change("DELETE /searches/:name", delete)
+  router.change("PUT /searches/:name*", save)
+  router.change("DELETE /searches/:name*", delete)
 }
 
 const max_per_technician = 1_000
@@ -30,24 +30,24 @@ fn list(technician: Technician, paging: owned.Wanted<100>) -> Page<SavedSearch> 
   db.page<SavedSearch>(access.own_searches(technician), "name", paging.page())
 }
 
-fn save(technician: Technician, edit tx: Tx, name: Str, new: NewSearch) {
-  _ = error.check_field("name", Name.of(name), "must have 1 to 100 characters")
+fn save(technician: Technician, edit tx: Tx, name: WithSlashes, new: NewSearch) {
+  _ = error.check_field("name", Name.of(name.text), "must have 1 to 100 characters")
 
   // Refuse a bad filter now, and not when it's needed.
   _ = search.matching(technician, search.parse(new.filter))
 
   searches = access.own_searches(technician)
-  others = row.required(tx.one<Int>("select count(*) from {searches} where name <> {name}"))
+  others = row.required(tx.one<Int>("select count(*) from {searches} where name <> {name.text}"))
   if others >= max_per_technician {
     fail error.conflict("you can save {max_per_technician} searches", code: "too_many_searches")
   }
 
   tx.execute("""
-    insert into {searches} (name, filter_text) values ({name}, {new.filter})
+    insert into {searches} (name, filter_text) values ({name.text}, {new.filter})
     on conflict (member_id, name) do update set filter_text = excluded.filter_text
     """)
 }
 
-fn delete(technician: Technician, edit tx: Tx, name: Str) {
-  tx.must_change("delete from {access.own_searches(technician)} where name = {name}")
+fn delete(technician: Technician, edit tx: Tx, name: WithSlashes) {
+  tx.must_change("delete from {access.own_searches(technician)} where name = {name.text}")
 }

@@ -26,16 +26,21 @@ test "a saved search is run, narrowed, replaced and deleted" {
   })
 }
 
-test "a search's name may have a slash, or anything else that's escaped in a path" {
+test "a search's name may have a slash, and other characters that are escaped in a path" {
   with_server(() => {
     ann = add_technician(set_up_venue(), "ann")
-    for name in ["4K/60", "/", "a/../b", "100% of 50%2F", "Écran? #1 & 2+", `a\b`] {
+    for name in ["4K/60", "/", "100% of 50%2F", "Écran? #1 & 2+", `a\b`] {
       escaped = name.percent_encode()
       expect save_search(ann, escaped, "id = 1").status() == 204
       expect listed(ann.get("/searches"), "name") == [name]
       expect listed(ann.get("/devices?search={escaped}"), "name") == ["Stage"]
       expect ann.delete("/searches/{escaped}").status() == 204
       expect ann.get("/devices?search={escaped}").status() == 404
+    }
+
+    // A proxy might take these for another path.
+    for name in ["..", "a/../b", "a\nb"] {
+      expect save_search(ann, name.percent_encode(), "id = 1").contains("odd_path")
     }
   })
 }
