@@ -44,6 +44,20 @@ test "a filter that makes no sense is refused" {
   })
 }
 
+test "a filter that would try every mode against every other is refused" {
+  with_server(() => {
+    installer = set_up_venue()
+    for filter in [
+      "modes.width < modes.height",
+      "modes.any(^modes.any(^^modes.any(width < ^width and ^width < ^^width)))",
+    ] {
+      expect search_for(installer, filter).status() == 400
+    }
+
+    expect search_for(installer, "modes.any(width < height)").int_at("items.size") == 0
+  })
+}
+
 test "results are sorted and paged" {
   with_server(() => {
     installer = set_up_venue()
