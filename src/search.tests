@@ -1,5 +1,5 @@
 import json
-import random
+import random { Rng }
 import sim
 import server/scenarios { Reply, TestClient }
 import ./drawn
@@ -116,6 +116,51 @@ test "in a drawn venue, the pages of a search add up to a plain list" (seed: sim
       limit = drawn.pick(edit rng, [1, 2, 3, 100])
       expect drawn.all_items(ann, "/devices?sort={sort}{query.text}", limit)
         == expected.map(device => plain_item(device))
+    }
+  })
+}
+
+// A filter's text. For a device with n modes, it may take n to the power of `degree` steps.
+data Costed { text: Text, degree: Int }
+
+// `levels` is how many `any(…)` it's inside.
+fn draw_costed(edit rng: Rng, depth: Int, levels: Int = 0) -> Costed {
+  device = "^".repeat(levels)
+  if depth == 0 {
+    operands = [
+      Costed { text: if levels > 0 { "width" } else { "id" }, degree: 0 },
+      Costed { text: "{device}max_pixel_clock_khz", degree: 0 },
+      Costed { text: "{device}modes.height", degree: 1 },
+    ]
+    (a, b) = (drawn.pick(edit rng, operands), drawn.pick(edit rng, operands))
+    return Costed { text: "{a.text} < {b.text}", degree: a.degree + b.degree }
+  }
+
+  form = drawn.pick(edit rng, ["any", "not", "and", "or"])
+  if form == "any" {
+    inner = draw_costed(edit rng, depth - 1, levels + 1)
+    return Costed { text: "{device}modes.any({inner.text})", degree: inner.degree + 1 }
+  }
+
+  a = draw_costed(edit rng, depth - 1, levels)
+  if form == "not" { return Costed { text: "not ({a.text})", degree: a.degree } }
+  b = draw_costed(edit rng, depth - 1, levels)
+  Costed { text: "({a.text}) {form} ({b.text})", degree: max(a.degree, b.degree) }
+}
+
+test "a filter is accepted just when its work grows no faster than the modes" (seed: sim.Seed) {
+  set_time_limit(2m)
+  with_server(() => {
+    var rng = random.new(seed)
+    installer = main.log_in("installer")
+    for _ in 0..10 {
+      filter = draw_costed(edit rng, rng.below(4))
+      (to_run, to_save) = if filter.degree <= 1 { (200, 204) } else { (400, 400) }
+      for path in ["/devices?filter", "/pairings?source_filter", "/pairings?monitor_filter"] {
+        expect installer.get("{path}={filter.text.percent_encode()}").status() == to_run
+      }
+
+      expect main.save_search(installer, "drawn", filter.text).status() == to_save
     }
   })
 }
