@@ -41,6 +41,8 @@
   neither it nor a part of it between slashes can be `.` or `..`.
 - A filter is checked when it's saved, and can then have up to 4,000 characters. A search may mention
   `modes` up to 20 times. If a request has both a filter and a saved search, a device has to pass both.
+- A filter can't compare one mode with another, so `modes.width < modes.height` gets 400, and so does
+  `modes` inside `modes.any(…)`. `modes.any(width < height)` tests each mode by itself.
 - A sort puts a missing value after any other, or before if it's descending. By a field of `modes`,
   a device's smallest counts, or its largest if descending. Ties go by id, in the last key's direction.
 - A technician's saved searches are deleted with their account.

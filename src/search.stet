@@ -42,9 +42,27 @@ pub fn parse(filter: Str) -> Filter {
 // Each mention of `modes` may read every device's, which takes half a second in the largest venue.
 const limits = db_query.Limits { max_relations: 20 }
 
-// Fails with 400 if the filter or the order doesn't fit a device's fields.
+// Fails with 400 if the filter or the order doesn't fit a device's fields, or would cost too much.
 pub fn matching(technician: Technician, filter: Filter, sort: [Sort] = []) -> db_query.Query {
-  db_query.build("devices", filter, sort, name => table_for(technician, name), limits)
+  query = db_query.build("devices", filter, sort, name => table_for(technician, name), limits)
+  if relation_depth(filter) > 1 {
+    fail error.bad_request(
+      "modes can't be compared with each other. To test one, write modes.any(width < height)"
+    )
+  }
+
+  query
+}
+
+// A mention of `modes` inside another is run again for each mode, so their costs multiply.
+fn relation_depth(filter: Filter) -> Int {
+  match filter {
+    :all_of(parts) | :any_of(parts) | :none_of(parts) => {
+      parts.map(each => relation_depth(each)).max() else 0
+    }
+    :exists(_, inner) => 1 + relation_depth(inner)
+    :compare(_, _, _) | :one_of(_, _) | :is_null(_) => 0
+  }
 }
 
 data DeviceMode is Row { device_id: Int, width: Int, height: Int, refresh_hz: Hertz }
