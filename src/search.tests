@@ -1,7 +1,9 @@
 import json
 import random { Rng }
 import sim
+import tasks
 import server/scenarios { Reply, TestClient }
+import server/test_db
 import ./drawn
 import ./main { listed, set_up_venue, with_server }
 
@@ -162,5 +164,50 @@ test "a filter is accepted just when its work grows no faster than the modes" (s
 
       expect main.save_search(installer, "drawn", filter.text).status() == to_save
     }
+  })
+}
+
+// ## Sharing the database
+
+// Statements take none of a scene's time, so a lock stands in for a slow one: for this long, a
+// request that names a saved search waits in the database.
+fn hold_up_saved_searches(time: Duration) {
+  with db.Pool = db.new_pool(), db.Db = test_db.of_scene() {
+    _ = db.execute("alter table saved_search rename to held_up")
+    _ = db.execute(
+      "create view saved_search as select held_up.* from held_up, pg_advisory_xact_lock_shared(7)"
+    )
+
+    // The pool would close a connection that it saw take this lock.
+    _ = db.execute("create view take_lock as select pg_advisory_lock(7)::text")
+    _ = db.execute("select * from take_lock")
+    _ = tasks.sleep(time)
+    _ = db.execute("select pg_advisory_unlock(7)")
+  }
+}
+
+test "one technician's slow searches don't hold up anyone else" {
+  path = each("/devices?search=slow", "/pairings?source_search=slow")
+  with_server(() => {
+    installer = set_up_venue()
+    ann = main.add_technician(installer, "ann")
+    camera = main.add_device(installer, "Camera", "source")
+    _ = main.save_search(ann, "slow", "modes.height = 2160")
+    tasks.all(
+      () => hold_up_saved_searches(10s),
+      () => {
+        _ = tasks.sleep(1s)
+        began = Clock.monotonic()
+        expect tasks.map_index(40, _ => ann.get(path).status()) == List.filled(40, 200)
+        expect Clock.monotonic() - began > 8s
+      },
+      () => {
+        _ = tasks.sleep(2s)
+        began = Clock.monotonic()
+        expect main.register(camera, [], 1).status() == 204
+        expect installer.get("/pairings").status() == 200
+        expect Clock.monotonic() - began < 1s
+      },
+    )
   })
 }
