@@ -22,6 +22,7 @@
 5. Registering again replaces the whole set at once. Nobody sees a mix of the old and the new.
 6. When I page through the pairings below a target, I get every one of them, once, and no others.
 7. No other technician can see my saved searches, or tell that I have one.
+8. Searches, however slow, leave room for a device to register and for me to ask about a pairing.
 
 ## Other rules that a user would notice
 - Modes match exactly, so 59.94 Hz and 60 Hz are different. A mode that's listed twice counts once.
@@ -34,6 +35,8 @@
 - Revoking or replacing a device's key keeps its set. Removing the device doesn't.
 - Pairings are listed by source id and then monitor id. Each page uses the sets as they are when it's
   asked for, and looks at up to 100,000 pairings. A target with no refresh only compares areas.
+- Lists of devices and pairings take turns: each server works on 8 at once, and on 3 of one technician's.
+  One that has waited 20 s gets 429 `busy`. The 8 are half of the default `SQL_POOL`, so don't lower that.
 - A page has up to 1,000 pairings, or 100 devices or searches.
 - A venue has up to 2,000 sources and 2,000 monitors, and a technician up to 1,000 saved searches.
 - A device's or a search's name has 1 to 100 characters. No two devices have the same one.

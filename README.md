@@ -69,6 +69,7 @@ That second proof has a model in place of the queries. That they return the righ
 Proved of every route (src/main.stet, src/registration.stet, src/device_keys.stet):
 - A set is only saved for the device that the caller's key belongs to, and that key is locked in the same transaction. A registration that succeeds makes one call to save all that it sent.
 - A key is only made after the caller's password is confirmed, for the device in the path, and in the transaction that revokes that device's earlier keys.
+- A filter is only run inside the function that makes searches take turns.
 
 These say which calls are made, and can't see what the SQL or the server library does. Each write of a set is also checked as it runs, and refused if its row is another device's.
 
@@ -77,4 +78,5 @@ Only tested:
 - That the SQL replaces the right set, and all of it at once. Registrations race with reads, revocations and removals, and meet crashes and lost replies (src/registration.tests).
 - Who may call each route (src/access.tests), and that no reply to another technician depends on a saved search (src/saved_searches.tests). A device's key is tried on a list of the other routes, so add a new route to that list in src/registration.tests.
 - Searches, sorts and their pages, and the pairings that the routes return. They're compared with plain answers on drawn venues of up to 14 devices, and the edges of a request's 100,000 pairings are tried on one venue of 1,400.
+- That taking turns leaves room for other requests, and that a filter whose cost multiplies is refused (src/search.tests).
 - The largest venue, of 4,000 devices with 256 modes each, where a page of pairings takes one to three seconds (test/largest_venue.py).

@@ -12,7 +12,6 @@ import server/http
 import server/members
 import server/session
 import server/session_sql
-import server/slots
 import ./access
 import ./accounts
 import ./database
@@ -42,8 +41,9 @@ claim before api_keys_sql.add(_, _, _, _, _, rights, _, _, _) inside db.change {
 claim never uses access.own_device except [registration.replace_set]
 claim never uses api_keys_sql.add except [device_keys.issue]
 
-// A filter may take seconds, so one is only run in a slot. Saving a search just checks its filter.
-claim before db_query.build inside slots.run_when_free, saved_searches.save { true }
+// A filter may take seconds, so one is only run in its turn. Saving a search just checks its
+// filter.
+claim before db_query.build inside search.take_turn, saved_searches.save { true }
 
 fn add_routes(edit router: http.Router<Text>) {
   accounts.add_routes(edit router)

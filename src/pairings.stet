@@ -70,8 +70,11 @@ fn list(
     pairing.start
   }
 
-  loaded = db.snapshot(tx => load_window(edit tx, technician, wanted, after))
-  found = request.compute(() => loaded.decode().page(target, after, page.limit))
+  found = search.take_turn(() => {
+    loaded = db.snapshot(tx => load_window(edit tx, technician, wanted, after))
+    request.compute(() => loaded.decode().page(target, after, page.limit))
+  })
+
   Page { items: found.items, next: found.next.map(at => write_position(at)) }
 }
 

@@ -6,24 +6,38 @@ import server/db { Page, Tx }
 import server/db_query
 import server/http
 import server/owned
+import server/slots
 import server/verbs { Verbs }
 import ./access { Technician }
 import ./devices { Device }
 import ./timing { Hertz }
 
-pub fn add_routes(edit router: http.Router<Text>) { router.query("GET /devices", list_devices) }
+pub fn add_routes(edit router: http.Router<Text>) { router.read("GET /devices", list_devices) }
 
 data Search is http.Query { filter: Text = "", search: Text? = none, sort: Text = "" }
 
-fn list_devices(
-  technician: Technician,
-  edit tx: Tx,
-  wanted: Search,
-  paging: owned.Wanted<100>,
-) -> Page<Device> {
-  filter = combine(edit tx, technician, wanted.filter, wanted.search)
-  query = matching(technician, filter, filters.parse_sort(wanted.sort))
-  query.page_in<Device>(edit tx, paging.page())
+fn list_devices(technician: Technician, wanted: Search, paging: owned.Wanted<100>) -> Page<Device> {
+  take_turn(() => db.snapshot(tx => {
+    filter = combine(edit tx, technician, wanted.filter, wanted.search)
+    query = matching(technician, filter, filters.parse_sort(wanted.sort))
+    query.page_in<Device>(edit tx, paging.page())
+  }))
+}
+
+// Half of the 16 database connections are left for registrations and other quick requests.
+const max_at_once = 8
+const max_at_once_per_technician = 3
+
+// In a large venue a search can hold a connection for seconds, and a page of pairings holds tens of
+// megabytes. So begin the snapshot inside `work`, and a request that's waiting holds neither.
+pub fn take_turn<R>(work: fn() -> R fails error.Error) -> R {
+  slots.run_when_free(
+    "searches",
+    () => max_at_once,
+    20s,
+    max_per_tenant: max_at_once_per_technician,
+    work,
+  ) else fail error.new(429, "too many searches are running", code: "busy")
 }
 
 // A request may have a filter, the name of one of the caller's saved searches, or both.

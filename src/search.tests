@@ -211,3 +211,31 @@ test "one technician's slow searches don't hold up anyone else" {
     )
   })
 }
+
+test "however many technicians are searching, a device can register, and those who wait get 429" {
+  with_server(() => {
+    installer = set_up_venue()
+    camera = main.add_device(installer, "Camera", "source")
+    technicians = List.filled_by(10, i => main.add_technician(installer, "technician{i}"))
+    for technician in technicians { _ = main.save_search(technician, "slow", "") }
+    tasks.all(
+      () => hold_up_saved_searches(25s),
+      () => {
+        _ = tasks.sleep(1s)
+        statuses =
+          tasks.map_index(30, i => technicians[i % 10].get("/devices?search=slow").status())
+        expect statuses.count(status => status == 200) == 8
+        expect statuses.count(status => status == 429) == 22
+      },
+      () => {
+        _ = tasks.sleep(2s)
+        began = Clock.monotonic()
+        expect main.register(camera, [], 1).status() == 204
+        expect installer.get("/pairings/1/3").status() == 200
+        expect Clock.monotonic() - began < 1s
+      },
+    )
+
+    expect technicians[0].get("/devices?search=slow").status() == 200
+  })
+}
