@@ -76,7 +76,7 @@ These say which calls are made, and can't see what the SQL or the server library
 Only tested:
 - The pixel clocks that the proofs rely on. They're compared with well-known CVT and CTA-861 figures, and with CVT's formulas for both blankings, but not with real hardware or the standards' own text.
 - That the SQL replaces the right set, and all of it at once. Registrations race with reads, revocations and removals, and meet crashes and lost replies (src/registration.tests).
-- Who may call each route (src/access.tests), and that no reply to another technician depends on a saved search (src/saved_searches.tests). A device's key is tried on a list of the other routes, so add a new route to that list in src/registration.tests.
+- Who may call each route (src/access.tests), and that no reply to another technician depends on a saved search (src/saved_searches.tests). A device's key is tried on every other route that needs a caller (src/registration.tests).
 - Searches, sorts and their pages, and the pairings that the routes return. They're compared with plain answers on drawn venues of up to 14 devices, and the edges of a request's 100,000 pairings are tried on one venue of 1,400.
 - That taking turns leaves room for other requests, and that a filter whose cost multiplies is refused (src/search.tests).
 - The largest venue, of 4,000 devices with 256 modes each, where a page of pairings takes one to three seconds (test/largest_venue.py).

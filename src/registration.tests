@@ -54,26 +54,14 @@ test "a key is refused by every other route, and changes nothing there" {
     ann_id = installer.get("/technicians").text_at("items.0.id")
     extra = add_device(installer, "Extra", "source")
     before = test_db.rows("select * from capability_set order by device_id")
-    for route in [
-      "GET /devices",
-      "POST /devices",
-      "GET /devices/1",
-      "DELETE /devices/1",
-      "POST /devices/1/key",
-      "DELETE /devices/1/key",
-      "GET /pairings",
-      "GET /pairings/1/3",
-      "GET /searches",
-      "PUT /searches/a",
-      "DELETE /searches/a",
-      "GET /technicians",
-      "POST /technicians",
-      "DELETE /technicians/ANN",
-      "POST /password",
-      "POST /logout",
-    ] {
-      (method, path) = route.cut(' ')
-      expect extra.client.call(method, (path else "").replace("ANN", ann_id), "").status() == 401
+    open_to_devices: [Str] = ["PUT /capabilities", "POST /login", "GET /healthz"]
+    routes = scenarios.served_routes()
+      .filter(((method, pattern)) => not open_to_devices.has("{method} {pattern}"))
+    expect routes.size >= 16
+    for (method, pattern) in routes {
+      for path in scenarios.fill_in_path(pattern, ["1", "3", ann_id]) {
+        expect extra.client.call(method, path, "").status() == 401
+      }
     }
 
     expect test_db.rows("select * from capability_set order by device_id") == before
