@@ -62,6 +62,7 @@ Proved of the pixel clock (src/timing.stet): reduced blanking adds the fewest li
 
 Proved for any target and page size, and any sources and monitors in order of id from 1 (src/pairing.stet, src/pairing_proofs.stet):
 - A page has just the pairings below the target from its `after` to its `next`, in order and once each. `next` always moves on, never passes a source that wasn't looked at, and reads back as it was written.
+- A page that has a `next` is full, or has covered all the sources that a request has room for.
 - Following `next` comes to an end. If no set changes meanwhile, it lists every pairing below the target once, and no others.
 
 That second proof has a model in place of the queries. That they return the right devices is only tested, and that they return them in order is checked on every call.

@@ -146,6 +146,7 @@ pub type Room = Size where it >= min_room
 pub fn Window.new(take sources: List<Side>, take monitors: List<Side>, room: Room) -> Window {
   // A proof can't see what a query returns, so this is checked on every call.
   require ids_rise(sources), ids_rise(monitors)
+  claim result.sources == old sources and result.monitors == old monitors and result.room == room
 
   Window { sources, monitors, room }
 }
@@ -206,6 +207,13 @@ pub fn Window.page(self, target: Mode?, after: Position, limit: Size) -> Page {
   claim if result.next is some(next) { after < next }
   claim if @sources.size > @room and @monitors.size > 0 {
     result.next is some(next) and next.source_id < @sources[@room].label.id
+  }
+
+  // Nor does it creep: a page that has a `next` is full, or has covered `room` sources to the end.
+  claim if result.next is some(next) and result.items.size < limit {
+    @sources.size > @room
+      and next.source_id >= @sources[@room - 1].label.id
+      and every monitor in @monitors { next.monitor_id >= monitor.label.id }
   }
 
   items = survey(@sources.first_items(@room), @monitors, target, after, limit)
