@@ -3,9 +3,13 @@
 ## Open questions about the spec
 1. **Where does a mode's pixel clock come from?** A capability set has no timings. We use CTA-861's
    for the HD, 4K and 8K television formats and VESA CVT's for the rest, and CVT-RB (version 1) for
-   reduced blanking. A device that uses another timing, such as DMT's, has a slightly different clock.
-   A mode that's only nearly of a standard aspect ratio, such as 848x480 or 1360x768, gets the
-   10-line sync of a custom one. If a device takes it for 16:9, our reduced clock can be a little high.
+   reduced blanking. A device that uses another timing has another clock, so a ceiling between the
+   two gets the wrong answer. The alternative is for devices to register each mode's clock.
+   - Ours can be too low, so that a mode is agreed which won't fit. 640x480 at 59.94 Hz gets 23.75 MHz
+     where CTA-861 has 25.175, and 1600x900 at 60 Hz, reduced, gets 97.75 where DMT has 108. Ours
+     are from 21% below DMT's to 4% above. A television format at 48 Hz gets CVT's clock too.
+   - A mode that's only nearly of a standard aspect ratio gets the 10-line sync of a custom one. If a
+     device takes 848x480 at 60 Hz for 16:9, its reduced clock is 29.75 MHz and ours is 30.
 2. **Which blanking does a pair prefer?** A set only says whether it accepts reduced blanking. A pair
    prefers it when both sides accept it. If either doesn't, it's never used.
 3. **What is "below a target"?** We use the spec's order: a smaller area, or the same area at a lower

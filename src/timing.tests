@@ -23,6 +23,43 @@ expect mode(1024, 768, 120).pixel_clock_khz(:reduced) == 115_500
 expect mode(1920, 1080, 60).pixel_clock_khz(:reduced) == 138_500
 expect mode(3840, 2160, 60).pixel_clock_khz(:reduced) == 533_250
 
+// These figures are from Linux's v4l2-dv-timings.h.
+test "CVT modes at other rates have their published clocks" {
+  published: [(Pixels, Pixels, Hertz, Blanking, Int)] = [
+    (800, 600, 120, :reduced, 73_250),
+    (1280, 768, 75, :standard, 102_250),
+    (1280, 768, 85, :standard, 117_500),
+    (1280, 768, 120, :reduced, 140_250),
+    (1280, 800, 75, :standard, 106_500),
+    (1280, 800, 85, :standard, 122_500),
+    (1280, 800, 120, :reduced, 146_250),
+    (1280, 960, 120, :reduced, 175_500),
+    (1280, 1024, 120, :reduced, 187_250),
+    (1360, 768, 120, :reduced, 148_250),
+    (1400, 1050, 75, :standard, 156_000),
+    (1400, 1050, 85, :standard, 179_500),
+    (1400, 1050, 120, :reduced, 208_000),
+    (1440, 900, 75, :standard, 136_750),
+    (1440, 900, 85, :standard, 157_000),
+    (1440, 900, 120, :reduced, 182_750),
+    (1600, 1200, 120, :reduced, 268_250),
+    (1680, 1050, 75, :standard, 187_000),
+    (1680, 1050, 85, :standard, 214_750),
+    (1680, 1050, 120, :reduced, 245_500),
+    (1792, 1344, 120, :reduced, 333_250),
+    (1856, 1392, 120, :reduced, 356_500),
+    (1920, 1200, 85, :standard, 281_250),
+    (1920, 1200, 120, :reduced, 317_000),
+    (1920, 1440, 120, :reduced, 380_500),
+    (2560, 1600, 75, :standard, 443_250),
+    (2560, 1600, 85, :standard, 505_250),
+    (2560, 1600, 120, :reduced, 552_750),
+  ]
+  for (width, height, rate, blanking, clock) in published {
+    expect mode(width, height, rate).pixel_clock_khz(blanking) == clock
+  }
+}
+
 // With so few lines, the porches and the sync set the blanking: 240 + 9 + 4 lines of 480 pixels.
 expect mode(320, 240, 60).pixel_clock_khz(:reduced) == 7_250
 
