@@ -35,7 +35,7 @@ The other `reason` is `nothing_in_common`.
 | Who | Route | What it does |
 |-|-|-|
 | Anyone | `POST /login` `{name, password}` | Returns a `token` |
-| | `GET /healthz` | Says whether it's ready |
+| | `GET /healthz` | Says whether the server is taking requests. It doesn't try the database |
 | A device | `PUT /capabilities` | Replaces its own set |
 | A technician or the installer | `GET /pairings/:source_id/:monitor_id` | The mode that they'll use |
 | | `GET /pairings` | Every pairing, or those `below` a target such as `3840x2160` or `3840x2160@60`. Narrow it with `source_filter`, `source_search`, `monitor_filter` and `monitor_search` |
@@ -72,10 +72,10 @@ Proved of every route (src/main.stet, src/registration.stet, src/device_keys.ste
 - A key is only made after the caller's password is confirmed, for the device in the path, and in the transaction that revokes that device's earlier keys.
 - A filter is only run inside the function that makes searches take turns.
 
-These say which calls are made, and can't see what the SQL or the server library does. Each write of a set is also checked as it runs, and refused if its row is another device's.
+These say which calls are made, and can't see what the SQL or the server library does. They rely on src/access.stet to give out no other way to write a set. Each write of a set is also checked as it runs, and refused if its row is another device's.
 
 Only tested:
-- The pixel clocks that the proofs rely on. They're compared with well-known CVT and CTA-861 figures, and with CVT's formulas for both blankings, but not with real hardware or the standards' own text.
+- The pixel clocks that the proofs rely on. They're compared with well-known CVT and CTA-861 figures, with CVT modes that Linux lists, and with CVT's formulas for both blankings, but not with real hardware or the standards' own text.
 - That the SQL replaces the right set, and all of it at once. Registrations race with reads, revocations and removals, and meet crashes and lost replies (src/registration.tests).
 - Who may call each route (src/access.tests), and that no reply to another technician depends on a saved search (src/saved_searches.tests). A device's key is tried on every other route that needs a caller (src/registration.tests).
 - Searches, sorts and their pages, and the pairings that the routes return. They're compared with plain answers on drawn venues of up to 14 devices, and the edges of a request's 100,000 pairings are tried on one venue of 1,400.
