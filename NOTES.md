@@ -16,6 +16,9 @@
    refresh. So 3840x2160 at 30 Hz is *not* below 1920x1080 at 60 Hz. A pairing with no mode is below
    every target.
 4. **Who hands out keys?** Only the installer, since whoever can get a device's key can replace its set.
+5. **How often may a device register?** As often as it likes. Each write with a new `idempotency-key`
+   keeps about 600 bytes for a day, so a box that's stuck in a loop could use gigabytes. The
+   alternative is a rate limit, which would sometimes refuse a device's newest set.
 
 ## What must always hold
 1. The mode I'm told is one that both devices offer, and its pixel clock is within both ceilings.
