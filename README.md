@@ -65,12 +65,12 @@ Proved for any target and page size, and any sources and monitors in order of id
 - A page that has a `next` is full, or has covered all the sources that a request has room for.
 - Following `next` comes to an end. If no set changes meanwhile, it lists every pairing below the target once, and no others.
 
-That second proof has a model in place of the queries. That they return the right devices is only tested, and that they return them in order is checked on every call.
+That last proof has a model in place of the queries. That they return the right devices is only tested, and that they return them in order is checked on every call.
 
 Proved of every route (src/main.stet, src/registration.stet, src/device_keys.stet):
 - A set is only saved for the device that the caller's key belongs to, and that key is locked in the same transaction. A registration that succeeds makes one call to save all that it sent.
 - A key is only made after the caller's password is confirmed, for the device in the path, and in the transaction that revokes that device's earlier keys.
-- A filter is only run inside the function that makes searches take turns.
+- A filter is only made into a query during a search's turn, or to check it as it's saved.
 
 These say which calls are made, and can't see what the SQL or the server library does. They rely on src/access.stet to give out no other way to write a set. Each write of a set is also checked as it runs, and refused if its row is another device's.
 

@@ -41,8 +41,7 @@ claim before api_keys_sql.add(_, _, _, _, _, rights, _, _, _) inside db.change {
 claim never uses access.own_device except [registration.replace_set]
 claim never uses api_keys_sql.add except [device_keys.issue]
 
-// A filter may take seconds, so one is only run in its turn. Saving a search just checks its
-// filter.
+// A filter's query may take seconds, so it's only built in a turn, or to check it as it's saved.
 claim before db_query.build inside search.take_turn, saved_searches.save { true }
 
 fn add_routes(edit router: http.Router<Text>) {
