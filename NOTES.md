@@ -1,27 +1,10 @@
 # Notes
 
 ## Open questions about the spec
-1. **Where does a mode's pixel clock come from?** A capability set has no timings. We use CTA-861's
-   for the HD, 4K and 8K television formats and VESA CVT's for the rest, and CVT-RB (version 1) for
-   reduced blanking. A device that uses another timing has another clock, so a ceiling between the
-   two gets the wrong answer. The alternative is for devices to register each mode's clock.
-   - Ours can be too low, so that a mode is agreed which won't fit. 640x480 at 59.94 Hz gets 23.75 MHz
-     where CTA-861 has 25.175, and 1600x900 at 60 Hz, reduced, gets 97.75 where DMT has 108. Ours
-     are from 21% below DMT's to 4% above. A television format at 48 Hz gets CVT's clock too.
-   - A mode that's only nearly of a standard aspect ratio gets the 10-line sync of a custom one. If a
-     device takes 848x480 at 60 Hz for 16:9, its reduced clock is 29.75 MHz and ours is 30.
-2. **Which blanking does a pair prefer?** A set only says whether it accepts reduced blanking. A pair
-   prefers it when both sides accept it. If either doesn't, it's never used.
-3. **What is "below a target"?** We use the spec's order: a smaller area, or the same area at a lower
-   refresh. So 3840x2160 at 30 Hz is *not* below 1920x1080 at 60 Hz. A pairing with no mode is below
-   every target.
-4. **Who hands out keys?** Only the installer, since whoever can get a device's key can replace its set.
-5. **How often may a device register?** As often as it likes. Each write with a new `idempotency-key`
-   keeps about 600 bytes for a day, so a box that's stuck in a loop could use gigabytes. The
-   alternative is a rate limit, which would sometimes refuse a device's newest set.
+None.
 
 ## What must always hold
-1. The mode I'm told is one that both devices offer, and its pixel clock is within both ceilings.
+1. The mode I'm told is one that both devices offer, and the pair's clock for it is within both ceilings.
 2. It's the best such mode: none has a larger area, or the same area and a higher refresh, and a
    remaining tie goes to the blanking that the pair prefers.
 3. I'm told that there's no mode only when none fits, and then I'm told both ceilings.
@@ -30,14 +13,34 @@
 6. When I page through the pairings below a target, I get every one of them, once, and no others.
 7. No other technician can see my saved searches, or tell that I have one.
 8. Searches, however slow, leave room for a device to register and for me to ask about a pairing.
+9. I'm never told a mode and blanking for which either device has given a clock above either ceiling.
+10. Where neither device gives a clock, the answer goes by the calculated figures alone.
 
 ## Other rules that a user would notice
-- Modes match exactly, so 59.94 Hz and 60 Hz are different. A mode that's listed twice counts once.
+- Modes match by width, height and refresh alone, and exactly, so 59.94 Hz and 60 Hz are different.
+- A mode that's listed more than once counts once. For each blanking it has the highest clock that any
+  of its entries gives.
+- A given clock is a whole number of kHz, and at least width × height × refresh ÷ 1,000. If any entry's
+  isn't, the registration gets 400, which names the first such field. A clock above the device's own
+  ceiling is accepted, and doesn't fit.
+- A pair has one clock for each blanking of a common mode: the higher if both sides give one, the given
+  one if one side does, even if it's below the calculated figure, and otherwise the calculated figure.
+  A clock for one blanking says nothing about the other.
+- A calculated clock is CTA-861's for the HD, 4K and 8K television formats and VESA CVT's for the rest,
+  including those formats at 48 Hz. With reduced blanking it's CVT-RB's (version 1).
+- A mode that's only nearly of a standard aspect ratio is calculated with a custom one's 10-line sync.
+- A pair prefers reduced blanking when both sides accept it. If either doesn't, it's never used, even
+  if they give a reduced clock.
+- "Below a target" means a smaller area, or the same area at a lower refresh. So 3840x2160 at 30 Hz is
+  *not* below 1920x1080 at 60 Hz. A pairing with no mode is below every target.
 - A width or a height is 1 to 65,535, and a refresh is 1 to 1,000 Hz with up to three decimal places.
-  Every mode is progressive, and colour depth doesn't change its clock.
+  Every mode is progressive, and colour depth doesn't change its calculated clock.
 - A set has up to 256 modes, and may have none. One that's refused leaves the last in place.
+- Registrations have no rate limit, since a device's newest set must never be turned away for coming
+  too soon. Each one with a new `idempotency-key` keeps about 600 bytes for a day.
 - A device that hasn't registered is in no list of pairings, and asking about it gets 409
   `not_registered`. The filter `registered_at = null` finds such devices.
+- Only the installer hands out keys, since whoever can get a device's key can replace its set.
 - A device's key doesn't expire, and goes on working when the installer changes their password.
 - Revoking or replacing a device's key keeps its set. Removing the device doesn't.
 - Pairings are listed by source id and then monitor id. Each page uses the sets as they are when it's
