@@ -8,11 +8,18 @@ import server/test_db
 
 pub const password: Str = "a password for tests"
 
+pub const installer_settings: [Str] = ["INSTALLER_NAME=installer", "INSTALLER_PASSWORD={password}"]
+
 pub fn with_server(scene: fn()) { with_rows([], scene) }
 
 pub fn with_rows(inserts: [Sql], scene: fn()) {
-  settings: [Str] = ["INSTALLER_NAME=installer", "INSTALLER_PASSWORD={password}"]
-  test_db.run(main, database.Migrations.steps, settings: settings, inserts: inserts, scene)
+  test_db.run(
+    main,
+    database.Migrations.steps,
+    settings: installer_settings,
+    inserts: inserts,
+    scene,
+  )
 }
 
 pub fn try_log_in(name: Str, guess: Str) -> Reply {
