@@ -15,6 +15,9 @@ pub Blanking is Json
 
 pub fn Mode.area(self) -> Int { @width * @height }
 
+// The slowest clock that carries the visible pixels, with no blanking at all.
+pub fn Mode.min_clock_khz(self) -> Int { (@area() * @refresh_hz.units).ceil_div(1_000_000) }
+
 pub fn Mode.pixel_clock_khz(self, blanking: Blanking) -> Int {
   // The clock is never too slow to carry the picture.
   claim result * 1_000_000 >= @width * @height * @refresh_hz.units
@@ -25,7 +28,7 @@ pub fn Mode.pixel_clock_khz(self, blanking: Blanking) -> Int {
   }
 
   // CVT rounds down, which would leave a tiny mode with no clock at all.
-  max(timed, (@area() * @refresh_hz.units).ceil_div(1_000_000))
+  max(timed, @min_clock_khz())
 }
 
 // ## Television formats (CTA-861)
