@@ -2,12 +2,13 @@
 must not panic
 
 import json { Json }
+import ./offers { GivenClocks, Offers }
 import ./timing { Blanking, Mode }
 
 pub type Kilohertz = Int where 1 <= it
 
 pub data Capabilities {
-  modes: Set<Mode>,
+  offers: Offers,
   accepts_reduced_blanking: Bool,
   max_pixel_clock_khz: Kilohertz,
 }
@@ -27,10 +28,28 @@ pub data Mismatch {
 pub type Outcome = agreed(Signal) | no_mode(Mismatch)
 pub Outcome is Json { tag = :member("outcome") }
 
-spec fn can_use(device: Capabilities, mode: Mode, blanking: Blanking) -> Bool {
-  device.modes.has(mode)
+spec fn given_clock(device: Capabilities, mode: Mode, blanking: Blanking) -> Int? {
+  given = try device.offers.clocks.get(mode)
+  if blanking == :standard { given.standard } else { given.reduced }
+}
+
+spec fn pair_clock(
+  source: Capabilities,
+  monitor: Capabilities,
+  mode: Mode,
+  blanking: Blanking,
+) -> Int {
+  match (given_clock(source, mode, blanking), given_clock(monitor, mode, blanking)) {
+    (some(a), some(b)) => max(a, b)
+    (some(only), none) | (none, some(only)) => only
+    (none, none) => mode.pixel_clock_khz(blanking)
+  }
+}
+
+spec fn can_use(device: Capabilities, mode: Mode, blanking: Blanking, clock_khz: Int) -> Bool {
+  device.offers.clocks.has(mode)
     and (blanking == :standard or device.accepts_reduced_blanking)
-    and mode.pixel_clock_khz(blanking) <= device.max_pixel_clock_khz
+    and clock_khz <= device.max_pixel_clock_khz
 }
 
 // Whether a mode that both can use should have been chosen over `chosen`.
@@ -44,18 +63,19 @@ spec fn beats(mode: Mode, blanking: Blanking, chosen: Signal) -> Bool {
 }
 
 pub fn negotiate(source: Capabilities, monitor: Capabilities) -> Outcome {
-  // Both sides offer the mode and its blanking, and the clock that's reported is within both
-  // ceilings.
+  // Both sides offer the mode and its blanking, and the clock that's reported is the pair's,
+  // and within both ceilings.
   claim if result is :agreed(chosen) {
-    can_use(source, chosen.mode, chosen.blanking)
-      and can_use(monitor, chosen.mode, chosen.blanking)
-      and chosen.pixel_clock_khz == chosen.mode.pixel_clock_khz(chosen.blanking)
+    can_use(source, chosen.mode, chosen.blanking, chosen.pixel_clock_khz)
+      and can_use(monitor, chosen.mode, chosen.blanking, chosen.pixel_clock_khz)
+      and chosen.pixel_clock_khz == pair_clock(source, monitor, chosen.mode, chosen.blanking)
   }
 
   // If anything would work, there's an answer, and nothing that would work is better.
-  claim every mode in source.modes {
+  claim every mode, _ in source.offers.clocks {
     every blanking: Blanking {
-      if can_use(source, mode, blanking) and can_use(monitor, mode, blanking) {
+      clock = pair_clock(source, monitor, mode, blanking)
+      if can_use(source, mode, blanking, clock) and can_use(monitor, mode, blanking, clock) {
         result is :agreed(chosen) and not beats(mode, blanking, chosen)
       }
     }
@@ -64,7 +84,8 @@ pub fn negotiate(source: Capabilities, monitor: Capabilities) -> Outcome {
   claim if result is :no_mode(mismatch) {
     mismatch.source_max_pixel_clock_khz == source.max_pixel_clock_khz
       and mismatch.monitor_max_pixel_clock_khz == monitor.max_pixel_clock_khz
-      and (mismatch.reason == :over_ceiling) == source.modes.has_any(monitor.modes)
+      and (mismatch.reason == :over_ceiling)
+        == any mode, _ in source.offers.clocks { monitor.offers.clocks.has(mode) }
   }
 
   // However the clock is worked out, neither side is sent more pixels than it can carry.
@@ -76,15 +97,15 @@ pub fn negotiate(source: Capabilities, monitor: Capabilities) -> Outcome {
   ceiling = min(source.max_pixel_clock_khz, monitor.max_pixel_clock_khz)
   may_reduce = source.accepts_reduced_blanking and monitor.accepts_reduced_blanking
   var best: Signal? = none
-  for mode in source.modes {
-    if not monitor.modes.has(mode) { continue }
-    signal = fit(mode, may_reduce, ceiling) else continue
+  for mode, source_clocks in source.offers.clocks {
+    monitor_clocks = monitor.offers.clocks.get(mode) else continue
+    signal = fit(mode, source_clocks.merge(monitor_clocks), may_reduce, ceiling) else continue
     if best is some(leader) and not signal.outranks(leader) { continue }
     best = signal
   }
 
   if best is some(chosen) { return :agreed(chosen) }
-  has_common_mode = source.modes.has_any(monitor.modes)
+  has_common_mode = source.offers.clocks.any((mode, _) => monitor.offers.clocks.has(mode))
   :no_mode(Mismatch {
     reason: if has_common_mode { :over_ceiling } else { :nothing_in_common },
     source_max_pixel_clock_khz: source.max_pixel_clock_khz,
@@ -94,13 +115,13 @@ pub fn negotiate(source: Capabilities, monitor: Capabilities) -> Outcome {
 
 // Returns the mode with the most preferred blanking that fits. Reduced blanking is the slower of
 // the two for most modes, but not for the narrowest, so standard blanking may fit where it doesn't.
-fn fit(mode: Mode, may_reduce: Bool, ceiling: Kilohertz) -> Signal? {
-  if may_reduce and fit_blanking(mode, :reduced, ceiling) is some(signal) { return signal }
-  fit_blanking(mode, :standard, ceiling)
+fn fit(mode: Mode, given: GivenClocks, may_reduce: Bool, ceiling: Kilohertz) -> Signal? {
+  if may_reduce and fit_blanking(mode, given, :reduced, ceiling) is some(signal) { return signal }
+  fit_blanking(mode, given, :standard, ceiling)
 }
 
-fn fit_blanking(mode: Mode, blanking: Blanking, ceiling: Kilohertz) -> Signal? {
-  pixel_clock_khz = mode.pixel_clock_khz(blanking)
+fn fit_blanking(mode: Mode, given: GivenClocks, blanking: Blanking, ceiling: Kilohertz) -> Signal? {
+  pixel_clock_khz = given.khz(blanking) else mode.pixel_clock_khz(blanking)
   if pixel_clock_khz <= ceiling { Signal { mode, blanking, pixel_clock_khz } } else { none }
 }
 

@@ -1,8 +1,13 @@
+import ./offers { Entry, entry }
 import ./timing { mode }
 
 pub fn offering(modes: [Mode], ceiling: Kilohertz, accepts_reduced: Bool = false) -> Capabilities {
+  listing(modes.map(each => entry(each)), ceiling, accepts_reduced)
+}
+
+fn listing(entries: [Entry], ceiling: Kilohertz, accepts_reduced: Bool = false) -> Capabilities {
   Capabilities {
-    modes: Set.of(modes),
+    offers: Offers(entries) catch _ { panic("a test gave a clock that's too low") },
     accepts_reduced_blanking: accepts_reduced,
     max_pixel_clock_khz: ceiling,
   }
@@ -57,4 +62,27 @@ test "with nothing in common, each side's ceiling is named" {
 test "neither the order of the modes nor the side matters" (modes: List<Mode>, ceiling: Kilohertz) {
   (forward, backward) = (offering(modes, ceiling, true), offering(modes.reversed(), ceiling, true))
   expect negotiate(forward, backward) == negotiate(backward, forward)
+}
+
+test "a pair's clock is the higher that's given, and is only calculated if none is" {
+  wide = mode(2560, 1080, 60)
+  cases: [(Int?, Int?, Int)] = [
+    (none, none, 230_000),
+    (198_000, none, 198_000),
+    (240_000, none, 240_000),
+    (198_000, 190_000, 198_000),
+    (198_000, 198_000, 198_000),
+  ]
+  for (first, second, expected) in cases {
+    (a, b) = (listing([entry(wide, first)], 340_000), listing([entry(wide, second)], 340_000))
+    signal = Signal { mode: wide, blanking: :standard, pixel_clock_khz: expected }
+    expect negotiate(a, b) == :agreed(signal) and negotiate(b, a) == :agreed(signal)
+  }
+}
+
+test "a reduced clock doesn't accept reduced blanking, or stand for the standard clock" {
+  entries = [entry(mode(1600, 900, 60), reduced: 108_000)]
+  (plain, reducing) = (listing(entries, 110_000), listing(entries, 110_000, true))
+  expect describe(negotiate(reducing, reducing)) == "1600x900@60 reduced"
+  expect describe(negotiate(reducing, plain)) == "over_ceiling 110000 and 110000"
 }

@@ -10,6 +10,7 @@ import server/verbs { Verbs }
 import ./access { Technician }
 import ./devices { Device, Kind }
 import ./negotiation { Capabilities, Kilohertz }
+import ./offers { Entry, Offers }
 import ./pairing { Label, Pairing, Position, Room, Side, Window }
 import ./search
 import ./timing { Hertz, Mode, Pixels }
@@ -149,11 +150,11 @@ fn registered(technician: Technician) -> sql.Rows<Registered> {
 }
 
 fn Registered.side(self) -> Side {
-  modes = json.try_decode<List<Mode>>(@modes) else panic("registration only saves valid modes")
+  entries = json.try_decode<List<Entry>>(@modes) else panic("registration only saves valid modes")
   Side {
     label: Label { id: @id, name: @name },
     capabilities: Capabilities {
-      modes: Set.of(modes),
+      offers: Offers(entries) catch _ { panic("registration only saves valid clocks") },
       accepts_reduced_blanking: @accepts_reduced_blanking,
       max_pixel_clock_khz: @max_pixel_clock_khz,
     },
