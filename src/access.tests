@@ -30,7 +30,11 @@ fn set_up_technician(name: Str) -> Customer {
 fn set_up_technician_and_device(name: Str) -> Customer {
   var customer = set_up_technician(name)
   device = main.add_device(customer.staff[0], "{name}'s spare", "monitor")
-  _ = main.register(device, ["1920x1080@60", "1280x720@59.94"], 165_000)
+  _ = main.register(
+    device,
+    ["1920x1080@60 standard=148500 reduced=138500", "1280x720@59.94"],
+    165_000,
+  )
   customer.people.push(device.client)
   customer
 }

@@ -10,7 +10,7 @@ import server/row_ids { Id }
 import server/verbs { Verbs }
 import ./access { Devices, Installer, Technician }
 import ./device_keys
-import ./timing { Mode }
+import ./offers { Entry }
 
 pub fn add_routes(edit router: http.Router<Text>) {
   router.change("POST /devices", enroll)
@@ -71,11 +71,11 @@ pub fn all(technician: Technician) -> sql.Rows<Device> {
     """
 }
 
-data WithModes is Json { device: format.Flat<Device>, modes: List<Mode>? }
+data WithModes is Json { device: format.Flat<Device>, modes: List<Entry>? }
 
 fn show(technician: Technician, edit tx: Tx, id: Int) -> WithModes {
   device = error.found(tx.find<Device>(all(technician), id))
-  modes = tx.one<json.AsText<List<Mode>>>(
+  modes = tx.one<json.AsText<List<Entry>>>(
     "select modes from {access.capability_sets(technician)} where device_id = {id}"
   )
   WithModes { device: format.Flat(device), modes: modes?.value }

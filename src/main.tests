@@ -54,10 +54,16 @@ pub fn add_device(installer: TestClient, name: Str, kind: Str) -> TestDevice {
   TestDevice { id, client: with_key(request_key(installer, id), name) }
 }
 
-// Each mode is written like "1920x1080@59.94". It's not checked, so that a test can send a bad one.
+// Each mode is written like "1920x1080@59.94", or with clocks like "1600x900@60 standard=118250
+// reduced=108000". It's not checked, so that a test can send a bad one.
 pub fn capabilities(modes: [Str], ceiling: Int, accepts_reduced: Bool = false) -> Text {
   objects = modes.map(mode => {
-    `{"width":` + mode.replace("x", `,"height":`).replace("@", `,"refresh_hz":`) + "}"
+    members = mode
+      .replace("x", `,"height":`)
+      .replace("@", `,"refresh_hz":`)
+      .replace(" standard=", `,"pixel_clock_khz":`)
+      .replace(" reduced=", `,"reduced_pixel_clock_khz":`)
+    `{"width":` + members + "}"
   })
 
   """

@@ -1,4 +1,5 @@
 // A device registers its capability set, in place of any that it had.
+import error
 import json { Json }
 import server/api_keys_sql
 import server/db { Tx }
@@ -6,14 +7,14 @@ import server/http { SignedIn }
 import server/verbs { Verbs }
 import ./access { OwnDevice }
 import ./negotiation { Kilohertz }
-import ./timing { Mode }
+import ./offers { Entry, Offers }
 
 pub fn add_routes(edit router: http.Router<Text>) {
   // The request names no device, so it has no way to ask for another's set.
   router.with(access.for_devices, group => group.change("PUT /capabilities", replace_set))
 }
 
-type Modes = List<Mode> where it.size <= 256, "can't have more than 256 modes"
+type Modes = List<Entry> where it.size <= 256, "can't have more than 256 modes"
 
 data Registration is Json {
   modes: Modes,
@@ -34,7 +35,7 @@ fn replace_set(caller: SignedIn<Text>, edit tx: Tx, new: Registration) {
 fn save_set(edit tx: Tx, device: OwnDevice, new: Registration) {
   // A new field won't compile until it's listed here. Both halves of the statement need it too.
   Registration { modes: listed, accepts_reduced_blanking, max_pixel_clock_khz } = new
-  modes = json.AsText(Set.of(listed).keys())
+  modes = json.AsText(read_offers(listed).entries())
   tx.execute("""
     insert into {device.capability_set}
       (device_id, modes, accepts_reduced_blanking, max_pixel_clock_khz, registered_at)
@@ -45,4 +46,16 @@ fn save_set(edit tx: Tx, device: OwnDevice, new: Registration) {
       max_pixel_clock_khz = excluded.max_pixel_clock_khz,
       registered_at = excluded.registered_at
     """)
+}
+
+fn read_offers(listed: [Entry]) -> Offers {
+  Offers(listed) catch too_low {
+    name = match too_low.blanking {
+      :standard => "pixel_clock_khz"
+      :reduced => "reduced_pixel_clock_khz"
+    }
+
+    refusal = error.bad_request("must be at least width * height * refresh_hz / 1000")
+    fail error.with_field(refusal, "modes[{too_low.index}].{name}")
+  }
 }

@@ -104,6 +104,55 @@ test "a set that's refused leaves the last one" {
   })
 }
 
+test "a given clock is a whole number that carries the visible pixels, or the set is refused" {
+  (word, name) = each(("standard", "pixel_clock_khz"), ("reduced", "reduced_pixel_clock_khz"))
+  with_server(() => {
+    installer = log_in("installer")
+    stage = add_device(installer, "Stage", "source")
+    _ = register(stage, ["1280x720@60 standard=74250"], 165_000)
+    before = installer.get("/devices/1").body
+    for clock in ["124291", "148351.5", "0", "-1", `"148352"`, "9223372036854775808"] {
+      refused = register(stage, ["1920x1080@59.94 {word}={clock}"], 100_000)
+      expect refused.status() == 400 and refused.text_at("field") == "modes[0].{name}"
+    }
+
+    // The field's number is its place as it was sent, with repeats.
+    repeated = ["148352", "null", "124291"].map(clock => "1920x1080@59.94 {word}={clock}")
+    expect register(stage, repeated.map(mode => mode[..]), 100_000).text_at("field")
+      == "modes[2].{name}"
+    expect installer.get("/devices/1").body == before
+
+    // Both are above the device's own ceiling.
+    for clock in [124_292, Int.max_value()] {
+      expect register(stage, ["1920x1080@59.94 {word}={clock}"], 100_000).status() == 204
+      expect installer.get("/devices/1").int_at("modes.0.{name}") == clock
+    }
+
+    expect register(stage, ["1920x1080@59.94 {word}=null"], 100_000).status() == 204
+    expect installer.get("/devices/1").json_at("modes")
+      == `[{"width":1920,"height":1080,"refresh_hz":59.940}]`
+  })
+}
+
+test "a repeated mode is shown once, with each blanking's highest clock" {
+  with_server(() => {
+    installer = log_in("installer")
+    foyer = add_device(installer, "Foyer", "monitor")
+    wide: [Str] = [
+      "2560x1080@60 standard=198000",
+      "2560x1080@60",
+      "2560x1080@60 standard=185580 reduced=181250",
+    ]
+    for (a, b, c) in [(0, 1, 2), (0, 2, 1), (1, 0, 2), (1, 2, 0), (2, 0, 1), (2, 1, 0)] {
+      expect register(foyer, [wide[a], wide[b], "1920x1080@60", wide[c]], 200_000).status() == 204
+      expect installer.get("/devices/1").json_at("modes")
+        == `[{"width":2560,"height":1080,"refresh_hz":60.000,`
+          + `"pixel_clock_khz":198000,"reduced_pixel_clock_khz":181250},`
+          + `{"width":1920,"height":1080,"refresh_hz":60.000}]`
+    }
+  })
+}
+
 // Each seed runs the tasks in another order.
 test "while devices register at once, nobody sees a mix of two sets" (_seed: sim.Seed) {
   with_server(() => {
