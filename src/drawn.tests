@@ -5,7 +5,16 @@ import server/scenarios { Reply, TestClient, wait }
 import ./main
 import ./timing { Blanking, Mode, mode }
 
-pub data Offer { modes: List<Mode>, accepts_reduced: Bool, ceiling: Int, registered_at: Moment }
+pub data GivenClock { mode: Mode, blanking: Blanking, khz: Int }
+
+// A mode may be repeated, and so may its clocks.
+pub data Offer {
+  modes: List<Mode>,
+  clocks: List<GivenClock>,
+  accepts_reduced: Bool,
+  ceiling: Int,
+  registered_at: Moment,
+}
 
 pub data Device { id: Int, name: Text, kind: Text, offer: Offer? = none }
 
@@ -28,19 +37,38 @@ const names: [Str] = ["Bar", "bar", "Écran", "100%", "a_b", "axb", `O'Neil "2"`
 
 pub fn written(given: Mode) -> Text { "{given.width}x{given.height}@{given.refresh_hz}" }
 
+// There are few for each mode, on both sides of the calculated one, so that they meet the ceilings.
+fn clock_near(edit rng: Rng, near: Mode, blanking: Blanking) -> Int {
+  near.pixel_clock_khz(blanking) + pick(edit rng, [-1_000, 0, 0, 1_000])
+}
+
 fn register(edit rng: Rng, installer: TestClient, device: main.TestDevice) -> Offer {
   offered = List.filled_by(pick(edit rng, [0, 1, 3, 6, 12, 12]), _ => pick(edit rng, modes))
   accepts_reduced = rng.chance(0.6)
 
   // The ceiling just allows some mode, or just doesn't.
-  ceiling = pick(edit rng, modes).pixel_clock_khz(pick(edit rng, Blanking.all)) - rng.below(2)
-  texts = offered.map(given => written(given))
+  ceiling = clock_near(edit rng, pick(edit rng, modes), pick(edit rng, Blanking.all)) - rng.below(2)
+
+  share_given = pick(edit rng, [0.0, 0.0, 0.3, 0.8])
+  var texts = List<Text>(), clocks = List<GivenClock>()
+  for listed in offered {
+    var text = written(listed)
+    for blanking in Blanking.all {
+      if not rng.chance(share_given) { continue }
+      khz = clock_near(edit rng, listed, blanking)
+      clocks.push(GivenClock { mode: listed, blanking, khz })
+      text.add(" {blanking.name}={khz}")
+    }
+
+    texts.push(text)
+  }
+
   expect main.register(device, texts.map(text => text[..]), ceiling, accepts_reduced).status()
     == 204
 
   shown = installer.get("/devices/{device.id}").text_at("registered_at")
   registered_at = time.parse(shown) else panic("registered_at isn't a time")
-  Offer { modes: offered, accepts_reduced, ceiling, registered_at }
+  Offer { modes: offered, clocks, accepts_reduced, ceiling, registered_at }
 }
 
 // Sets one up through the routes, and returns its devices in order of id. Some never register, some

@@ -3,7 +3,7 @@ import sim
 import sql
 import server/scenarios { TestClient }
 import ./drawn { Offer }
-import ./main { add_device, log_in, register, with_server }
+import ./main { TestDevice, add_device, log_in, register, with_server }
 import ./timing { Blanking }
 
 with scenarios
@@ -114,6 +114,93 @@ test "each side of the list is narrowed by a filter or a saved search" {
   })
 }
 
+// ## Given clocks
+
+// Returns the installer, with a source whose id is 1 and a monitor whose id is 2.
+fn set_up_pair() -> (TestClient, TestDevice, TestDevice) {
+  installer = log_in("installer")
+  (installer, add_device(installer, "Stage", "source"), add_device(installer, "Foyer", "monitor"))
+}
+
+// What the first source and a monitor agree on, which has to be the same in the list.
+fn agreement(client: TestClient, monitor_id: Int = 2) -> Text {
+  reply = client.get("/pairings/1/{monitor_id}")
+  expect client.get("/pairings?after=1-{monitor_id - 1}").json_at("items.0") == reply.body
+  size = "{reply.int_at("result.mode.width")}x{reply.int_at("result.mode.height")}"
+  "{size}@{reply.json_at("result.mode.refresh_hz")} {reply.text_at("result.blanking")} {reply.int_at("result.pixel_clock_khz")}"
+}
+
+test "a given clock rules out a mode, until the device registers without it" {
+  with_server(() => {
+    (installer, stage, foyer) = set_up_pair()
+    _ = register(stage, ["1600x900@60", "1280x720@60"], 165_000, true)
+    _ = register(foyer, ["1600x900@60 reduced=108000", "1280x720@60"], 100_000, true)
+    expect agreement(installer) == "1280x720@60.000 reduced 64000"
+
+    _ = register(foyer, ["1600x900@60", "1280x720@60"], 100_000, true)
+    expect agreement(installer) == "1600x900@60.000 reduced 97750"
+  })
+}
+
+test "either side's clock can bring a mode within the ceilings, for its own pairings alone" {
+  with_server(() => {
+    (installer, stage, foyer) = set_up_pair()
+    plain: [Str] = ["2560x1080@60", "1920x1080@60"]
+    timed: [Str] = ["2560x1080@60 standard=198000", "1920x1080@60"]
+    for (sent, shown) in [(timed, plain), (plain, timed)] {
+      _ = register(stage, sent, 340_000)
+      _ = register(foyer, shown, 200_000)
+      expect agreement(installer) == "2560x1080@60.000 standard 198000"
+      expect all_pages(installer, "below=2560x1080@60").is_empty()
+    }
+
+    _ = register(add_device(installer, "Bar", "monitor"), plain, 200_000)
+    expect agreement(installer, 3) == "1920x1080@60.000 standard 148500"
+    expect all_pages(installer, "below=2560x1080@60") == ["Stage>Bar"]
+  })
+}
+
+test "if both sides give a clock, the higher counts" {
+  with_server(() => {
+    (installer, stage, foyer) = set_up_pair()
+    _ = register(foyer, ["2560x1080@60 standard=198000", "1920x1080@60"], 200_000)
+    _ = register(stage, ["2560x1080@60 standard=190000", "1920x1080@60"], 340_000)
+    expect agreement(installer) == "2560x1080@60.000 standard 198000"
+
+    _ = register(stage, ["2560x1080@60 standard=201000", "1920x1080@60"], 340_000)
+    expect agreement(installer) == "1920x1080@60.000 standard 148500"
+    expect all_pages(installer, "below=2560x1080@60") == ["Stage>Foyer"]
+  })
+}
+
+test "a clock for one blanking says nothing about the other" {
+  with_server(() => {
+    (installer, stage, foyer) = set_up_pair()
+    _ = register(stage, ["1600x900@60"], 110_000, true)
+    _ = register(foyer, ["1600x900@60 standard=108000"], 110_000, true)
+    expect agreement(installer) == "1600x900@60.000 reduced 97750"
+
+    _ = register(foyer, ["1600x900@60 standard=108000 reduced=112000"], 110_000, true)
+    expect agreement(installer) == "1600x900@60.000 standard 108000"
+  })
+}
+
+test "a given clock may equal the ceiling, but not pass it" {
+  with_server(() => {
+    (installer, stage, foyer) = set_up_pair()
+    _ = register(foyer, ["640x480@59.94"], 165_000)
+    _ = register(stage, ["640x480@59.94 standard=25175"], 25_174)
+    expect installer.get("/pairings/1/2").json_at("result")
+      == `{"outcome":"no_mode","reason":"over_ceiling",`
+        + `"source_max_pixel_clock_khz":25174,"monitor_max_pixel_clock_khz":165000}`
+
+    _ = register(stage, ["640x480@59.94 standard=25175"], 25_175)
+    expect agreement(installer) == "640x480@59.940 standard 25175"
+  })
+}
+
+// ## A large venue
+
 // With 1,000 monitors, a request looks at 100 sources. The few that can't reach the last monitor
 // are on both sides of those edges, and the third request finds none.
 const large_venue: [Sql] = [
@@ -164,18 +251,24 @@ test "a page that fills up at the edge of its window is followed by the rest" {
 expect max_pairings_per_request / devices.max_of_each_kind >= pairing.min_room
 
 // ## Against a plain answer
-// It's written from the spec, and shares only the pixel clock with the server.
+// It's written from the spec, and shares only the calculated clock with the server.
 
-data Choice { mode: Mode, blanking: Blanking }
+data Choice { mode: Mode, blanking: Blanking, clock: Int }
+
+fn plain_clock(source: Offer, monitor: Offer, mode: Mode, blanking: Blanking) -> Int {
+  given =
+    (source.clocks + monitor.clocks).filter(each => each.mode == mode and each.blanking == blanking)
+  given.map(each => each.khz).max() else mode.pixel_clock_khz(blanking)
+}
 
 fn plain_choice(source: Offer, monitor: Offer) -> Choice? {
   var usable = List<Choice>()
   for mode in source.modes.filter(mode => monitor.modes.has(mode)) {
     for blanking in Blanking.all {
-      clock = mode.pixel_clock_khz(blanking)
+      clock = plain_clock(source, monitor, mode, blanking)
       is_accepted = blanking == :standard or (source.accepts_reduced and monitor.accepts_reduced)
       if is_accepted and clock <= source.ceiling and clock <= monitor.ceiling {
-        usable.push(Choice { mode, blanking })
+        usable.push(Choice { mode, blanking, clock })
       }
     }
   }
@@ -202,7 +295,7 @@ fn plain_result(source: Offer, monitor: Offer) -> Text {
     .put("outcome", "agreed")
     .put("mode", choice.mode)
     .put("blanking", choice.blanking.name)
-    .put("pixel_clock_khz", choice.mode.pixel_clock_khz(choice.blanking))
+    .put("pixel_clock_khz", choice.clock)
     .finish()
 }
 

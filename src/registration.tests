@@ -178,13 +178,16 @@ test "while devices register at once, nobody sees a mix of two sets" (_seed: sim
 // Each field of a set shows its version, so a mix of two sets is like no set at all. No mode fits
 // its ceiling, so a pairing names both sides' versions.
 fn versioned(version: Int) -> Text {
-  capabilities(["{version}x1000@1000"], version, version % 2 == 0)
+  capabilities(["{version}x1000@1000 standard={version}500"], version, version % 2 == 0)
 }
 
 fn version_shown(shown: Reply) -> Int {
   version = shown.int_at("max_pixel_clock_khz")
   expect shown.json_at("modes")
-    == `[{"width":` + "{version}" + `,"height":1000,"refresh_hz":1000.000}]`
+    == `[{"width":`
+      + "{version}"
+      + `,"height":1000,"refresh_hz":1000.000,"pixel_clock_khz":`
+      + "{version}500}]"
   expect shown.json_at("accepts_reduced_blanking") == "{version % 2 == 0}"
   version
 }

@@ -36,7 +36,13 @@ test "devices are found by their ceiling, their blanking and their modes" {
 test "a filter that makes no sense is refused" {
   with_server(() => {
     installer = main.log_in("installer")
-    for filter in ["colour = 1", "modes.depth > 8", `max_pixel_clock_khz > "fast"`, "id >"] {
+    for filter in [
+      "colour = 1",
+      "modes.depth > 8",
+      "modes.pixel_clock_khz > 1",
+      `max_pixel_clock_khz > "fast"`,
+      "id >",
+    ] {
       expect search_for(installer, filter).status() == 400
     }
 
