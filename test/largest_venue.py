@@ -1,6 +1,7 @@
 #!/usr/bin/env python3
 """Runs the built server with the largest venue that it allows: 2,000 sources and 2,000 monitors,
-each with 256 modes. Some enroll and register over HTTP, all at once, and the rest are copies."""
+each with 256 modes, which it tries without clocks and then with the longest that can be given. Some
+enroll and register over HTTP, all at once, and the rest are copies."""
 import json
 import os
 import subprocess
@@ -85,11 +86,33 @@ def check(token, keys):
     assert len(timed_get(token, "/pairings", below="3040x1000", after=page["next"])["items"]) == 49
 
 
+def check_with_clocks(token, keys):
+    top = 2**63 - 1
+    modes = [{**mode, "pixel_clock_khz": top, "reduced_pixel_clock_khz": top - 1} for mode in MODES]
+    capabilities = {**CAPABILITIES, "modes": modes, "max_pixel_clock_khz": top}
+    call("PUT", "/capabilities", keys[0], capabilities)
+    copies = """
+        update capability_set set (modes, max_pixel_clock_khz) =
+          (select modes, max_pixel_clock_khz from capability_set where device_id = 1)"""
+    subprocess.run(["psql", os.environ["DATABASE_URL"], "-qc", copies], check=True)
+
+    assert timed_get(token, "/devices/1")["modes"] == modes
+    result = timed_get(token, f"/pairings/1/{OVER_HTTP + 1}")["result"]
+    assert (result["mode"], result["pixel_clock_khz"]) == (MODES[-1], top - 1)
+    assert timed_get(token, "/devices", filter="modes.refresh_hz >= 60")["items"] == []
+
+    call("PUT", "/capabilities", keys[-1], {**capabilities, "max_pixel_clock_khz": top - 2})
+    page = timed_get(token, "/pairings", below="3040x1000")
+    assert [item["result"]["reason"] for item in page["items"]] == ["over_ceiling"] * 50
+
+
 settings = {"INSTALLER_NAME": "installer", "INSTALLER_PASSWORD": PASSWORD}
 server = subprocess.Popen([os.environ["PROGRAM"]], env={**os.environ, **settings})
 try:
     session = log_in_when_ready()
-    check(session, fill_venue(session))
+    device_keys = fill_venue(session)
+    check(session, device_keys)
+    check_with_clocks(session, device_keys)
 finally:
     server.terminate()
     server.wait()
