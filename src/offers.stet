@@ -42,7 +42,8 @@ pub fn GivenClocks.merge(self, other: GivenClocks) -> GivenClocks {
 }
 
 fn higher(a: Int?, b: Int?) -> Int? {
-  (some(first), some(second)) = (a, b) else return a else b
+  first = a else return b
+  second = b else return a
   max(first, second)
 }
 
