@@ -2,7 +2,7 @@
 must not panic
 
 import json { Json }
-import ./offers { GivenClocks, Offers }
+import ./offers { Entry, GivenClocks, Offers }
 import ./timing { Blanking, Mode }
 
 pub type Kilohertz = Int where 1 <= it
@@ -52,6 +52,10 @@ spec fn can_use(device: Capabilities, mode: Mode, blanking: Blanking, clock_khz:
     and clock_khz <= device.max_pixel_clock_khz
 }
 
+spec fn gives_no_clocks(device: Capabilities) -> Bool {
+  every _, given in device.offers.clocks { given.standard is none and given.reduced is none }
+}
+
 // Whether a mode that both can use should have been chosen over `chosen`.
 spec fn beats(mode: Mode, blanking: Blanking, chosen: Signal) -> Bool {
   area = mode.width * mode.height
@@ -94,6 +98,21 @@ pub fn negotiate(source: Capabilities, monitor: Capabilities) -> Outcome {
       <= 1_000_000 * min(source.max_pixel_clock_khz, monitor.max_pixel_clock_khz)
   }
 
+  // A pair that gives no clocks is judged by the calculated ones alone.
+  claim if gives_no_clocks(source) and gives_no_clocks(monitor) {
+    (if result is :agreed(chosen) {
+      chosen.pixel_clock_khz == chosen.mode.pixel_clock_khz(chosen.blanking)
+    })
+      and every mode, _ in source.offers.clocks {
+        every blanking: Blanking {
+          clock = mode.pixel_clock_khz(blanking)
+          if can_use(source, mode, blanking, clock) and can_use(monitor, mode, blanking, clock) {
+            result is :agreed(chosen) and not beats(mode, blanking, chosen)
+          }
+        }
+      }
+  }
+
   ceiling = min(source.max_pixel_clock_khz, monitor.max_pixel_clock_khz)
   may_reduce = source.accepts_reduced_blanking and monitor.accepts_reduced_blanking
   var best: Signal? = none
@@ -111,6 +130,27 @@ pub fn negotiate(source: Capabilities, monitor: Capabilities) -> Outcome {
     source_max_pixel_clock_khz: source.max_pixel_clock_khz,
     monitor_max_pixel_clock_khz: monitor.max_pixel_clock_khz,
   })
+}
+
+// However its modes are repeated, no entry that either device sent gives the chosen mode and
+// blanking a clock above either ceiling.
+pub proof fn heeds_every_entry(
+  source: Capabilities,
+  monitor: Capabilities,
+  source_entries: [Entry],
+  monitor_entries: [Entry],
+) {
+  require (identical(source.offers, Offers(source_entries)) catch _ { false })
+  require (identical(monitor.offers, Offers(monitor_entries)) catch _ { false })
+  claim if negotiate(source, monitor) is :agreed(chosen) {
+    every entry in source_entries + monitor_entries {
+      every khz: Int {
+        if offers.gives(entry, chosen.mode, chosen.blanking, khz) {
+          khz <= source.max_pixel_clock_khz and khz <= monitor.max_pixel_clock_khz
+        }
+      }
+    }
+  }
 }
 
 // Returns the mode with the most preferred blanking that fits. Reduced blanking is the slower of
