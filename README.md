@@ -31,6 +31,15 @@ A pairing has its `source`, its `monitor` and a `result`, which is one of these:
 
 The other `reason` is `nothing_in_common`.
 
+## Pixel clocks
+Unless a device gives a mode's clock, it's calculated from CTA-861 or VESA CVT, and **that's only an estimate.** Against VESA's DMT timings, ours are from 21% too low to 4% too high, and against other timings they can be higher still. 1600x900 at 60 Hz with reduced blanking is reckoned at 97,750 kHz where DMT has 108,000, so it may be agreed when it won't fit. 2560x1080 at 60 Hz is reckoned at 230,000, which is 16% too high for a monitor that runs it at 198,000, so it may be passed over.
+
+**So a device that runs near its ceiling should give its own.** A mode may have `pixel_clock_khz` for standard blanking, `reduced_pixel_clock_khz` for reduced blanking, both or neither, and null means not given:
+
+    {"width":2560,"height":1080,"refresh_hz":60,"pixel_clock_khz":198000,"reduced_pixel_clock_khz":181250}
+
+Each has to be a whole number, and at least width × height × refresh ÷ 1,000. For each blanking, a pair's clock is the highest that either side gives, and is only calculated if neither gives one. That's the clock that's held against both ceilings and reported.
+
 ## Routes
 | Who | Route | What it does |
 |-|-|-|
@@ -40,7 +49,7 @@ The other `reason` is `nothing_in_common`.
 | A technician or the installer | `GET /pairings/:source_id/:monitor_id` | The mode that they'll use |
 | | `GET /pairings` | Every pairing, or those `below` a target such as `3840x2160` or `3840x2160@60`. Narrow it with `source_filter`, `source_search`, `monitor_filter` and `monitor_search` |
 | | `GET /devices` | Takes a `filter`, the name of a saved `search`, and a `sort` such as `-max_pixel_clock_khz,name` |
-| | `GET /devices/:id` | One device, with its modes |
+| | `GET /devices/:id` | One device, with its modes and any clocks that it gave |
 | | `PUT /searches/:name` `{filter}`, `DELETE /searches/:name`, `GET /searches` | Their own saved searches |
 | | `POST /password` `{password, new_password}`, `POST /logout` | Their own account |
 | The installer | `POST /devices` `{name, kind}`, `DELETE /devices/:id` | Enrolls or removes a `source` or a `monitor` |
@@ -53,12 +62,16 @@ The other `reason` is `nothing_in_common`.
 
 ## What's proved, and what's tested
 Proved for any two capability sets (src/negotiation.stet):
-- The chosen mode and blanking are offered by both sides, and its pixel clock is within both ceilings.
+- The chosen mode and blanking are offered by both sides, and the clock that's reported is the pair's, and within both ceilings.
+- Neither device gave that mode and blanking a clock above either ceiling, in any of its entries.
 - No common mode that fits has a larger area, or the same area and a higher refresh. Remaining ties go to reduced blanking, and then to the wider mode.
 - There's no mode only if none fits. The result then has each side's ceiling, and the right reason.
 - Neither side is sent more visible pixels a second than its ceiling.
+- If neither side gives a clock, the choice goes by the calculated ones alone.
 
-Proved of the pixel clock (src/timing.stet): reduced blanking adds the fewest lines that hold the sync and the porches and last over 460 µs. The length of that sync, and the clock itself, are only tested.
+Proved for any list of modes (src/offers.stet): it's refused just when a given clock is too slow for its visible pixels. Otherwise it has just the listed modes, each with the highest clock that's given for each blanking. Reading the entries, storing them and showing them are only tested, and so is which field a refusal names.
+
+Proved of the calculated clock (src/timing.stet): reduced blanking adds the fewest lines that hold the sync and the porches and last over 460 µs. The length of that sync, and the clock itself, are only tested.
 
 Proved for any target and page size, and any sources and monitors in order of id from 1 (src/pairing.stet, src/pairing_proofs.stet):
 - A page has just the pairings below the target from its `after` to its `next`, in order and once each. `next` always moves on, never passes a source that wasn't looked at, and reads back as it was written.
@@ -75,9 +88,10 @@ Proved of every route (src/main.stet, src/registration.stet, src/device_keys.ste
 These say which calls are made, and can't see what the SQL or the server library does. They rely on src/access.stet to give out no other way to write a set. Each write of a set is also checked as it runs, and refused if its row is another device's.
 
 Only tested:
-- The pixel clocks that the proofs rely on. They're compared with well-known CVT and CTA-861 figures, with CVT modes that Linux lists, and with CVT's formulas for both blankings, but not with real hardware or the standards' own text.
+- The calculated clocks that the proofs rely on. They're compared with well-known CVT and CTA-861 figures, with CVT modes that Linux lists, and with CVT's formulas for both blankings, but not with real hardware or the standards' own text.
 - That the SQL replaces the right set, and all of it at once. Registrations race with reads, revocations and removals, and meet crashes and lost replies (src/registration.tests).
+- That a database from before given clocks keeps its devices, keys and answers (src/database.tests).
 - Who may call each route (src/access.tests), and that no reply to another technician depends on a saved search (src/saved_searches.tests). A device's key is tried on every other route that needs a caller (src/registration.tests).
 - Searches, sorts and their pages, and the pairings that the routes return. They're compared with plain answers on drawn venues of up to 14 devices, and the edges of a request's 100,000 pairings are tried on one venue of 1,400.
 - That taking turns leaves room for other requests, and that a filter whose cost multiplies is refused (src/search.tests).
-- The largest venue, of 4,000 devices with 256 modes each, where a page of pairings takes one to three seconds (test/largest_venue.py).
+- The largest venue, of 4,000 devices with 256 modes each, with and without given clocks, where a page of pairings takes one to four seconds (test/largest_venue.py).
