@@ -15,6 +15,12 @@ None.
 8. Searches, however slow, leave room for a device to register and for me to ask about a pairing.
 9. I'm never told a mode and blanking for which either device has given a clock above either ceiling.
 10. Where neither device gives a clock, the answer goes by the calculated figures alone.
+11. A feed's mode is the best that all of its devices offer within every ceiling on the way, and
+    `no_mode` means that none fits.
+12. Adding a monitor or lowering a ceiling never gives a feed a larger area, or the same area at a
+    higher refresh. With one monitor and no splitter or cable ceiling, it has exactly that pairing's
+    result, once both have registered.
+13. No feed ever names a device that has been removed.
 
 ## Other rules that a user would notice
 - Modes match by width, height and refresh alone, and exactly, so 59.94 Hz and 60 Hz are different.
@@ -32,24 +38,36 @@ None.
 - A pair prefers reduced blanking when both sides accept it. If either doesn't, it's never used, even
   if they give a reduced clock.
 - "Below a target" means a smaller area, or the same area at a lower refresh. So 3840x2160 at 30 Hz is
-  *not* below 1920x1080 at 60 Hz. A pairing with no mode is below every target.
+  *not* below 1920x1080 at 60 Hz. A pairing or a feed with no mode is below every target, and so is
+  a feed with a device that hasn't registered.
 - A width or a height is 1 to 65,535, and a refresh is 1 to 1,000 Hz with up to three decimal places.
   Every mode is progressive, and colour depth doesn't change its calculated clock.
 - A set has up to 256 modes, and may have none. One that's refused leaves the last in place.
 - Registrations have no rate limit, since a device's newest set must never be turned away for coming
   too soon. Each one with a new `idempotency-key` keeps about 600 bytes for a day.
-- A device that hasn't registered is in no list of pairings, and asking about it gets 409
+- A device that hasn't registered is in no list of pairings, and asking about its pairing gets 409
   `not_registered`. The filter `registered_at = null` finds such devices.
 - Only the installer hands out keys, since whoever can get a device's key can replace its set.
 - A device's key doesn't expire, and goes on working when the installer changes their password.
 - Revoking or replacing a device's key keeps its set. Removing the device doesn't.
+- Removing a device that's in a feed gets 409 `in_feed`, which names the oldest such feed, and the
+  device keeps its set and its key. Its key can still be revoked.
 - Pairings are listed by source id and then monitor id. Each page uses the sets as they are when it's
   asked for, and looks at up to 100,000 pairings. A target with no refresh only compares areas.
-- Lists of devices and pairings take turns: each server works on 8 at once, and on 3 of one technician's.
-  One that has waited 20 s gets 429 `busy`. The 8 are half of the default `SQL_POOL`, so don't lower that.
-- A page has up to 1,000 pairings, or 100 devices or searches.
-- A venue has up to 2,000 sources and 2,000 monitors, and a technician up to 1,000 saved searches.
-- A device's or a search's name has 1 to 100 characters. No two devices have the same one.
+- Feeds are listed by id, from the sets as they are then. A page looks at up to 500 feeds.
+- Lists of devices, pairings and feeds take turns: each server works on 8 at once, and on 3 of one
+  technician's. One that has waited 20 s gets 429 `busy`. The 8 are half of the default `SQL_POOL`, so
+  don't lower that.
+- A page has up to 1,000 pairings, or 100 devices, feeds or searches.
+- A venue has up to 2,000 sources, 2,000 monitors and 2,000 feeds, and a technician up to 1,000 saved
+  searches. One feed more gets 409 `too_many_feeds`.
+- A device's, a feed's or a search's name has 1 to 100 characters. No two devices have the same one, and
+  nor do two feeds (409 `name_taken`).
+- A feed has a source and 1 to 64 monitors, none twice, and a device may be in many feeds. A bad value
+  gets 400, which names the field, and a refusal changes nothing. Replacing a feed gets 204.
+- For each mode and blanking, a feed's clock is the highest that its source has with each monitor as a
+  pair. So if neither the source nor one monitor gives a clock, the calculated figure counts too.
+- A repeat of `POST /feeds` under the same `idempotency-key` shows that feed as it is now.
 - A search's name is sent in a path, where a slash is `%2F`. It can't have a control character, and
   neither it nor a part of it between slashes can be `.` or `..`.
 - A filter is checked when it's saved, and can then have up to 4,000 characters. A search may mention
