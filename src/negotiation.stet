@@ -33,7 +33,7 @@ spec fn given_clock(device: Capabilities, mode: Mode, blanking: Blanking) -> Int
   if blanking == :standard { given.standard } else { given.reduced }
 }
 
-spec fn pair_clock(
+pub spec fn pair_clock(
   source: Capabilities,
   monitor: Capabilities,
   mode: Mode,
@@ -46,7 +46,7 @@ spec fn pair_clock(
   }
 }
 
-spec fn can_use(device: Capabilities, mode: Mode, blanking: Blanking, clock_khz: Int) -> Bool {
+pub spec fn can_use(device: Capabilities, mode: Mode, blanking: Blanking, clock_khz: Int) -> Bool {
   device.offers.clocks.has(mode)
     and (blanking == :standard or device.accepts_reduced_blanking)
     and clock_khz <= device.max_pixel_clock_khz
@@ -57,7 +57,7 @@ spec fn gives_no_clocks(device: Capabilities) -> Bool {
 }
 
 // Whether a mode that both can use should have been chosen over `chosen`.
-spec fn beats(mode: Mode, blanking: Blanking, chosen: Signal) -> Bool {
+pub spec fn beats(mode: Mode, blanking: Blanking, chosen: Signal) -> Bool {
   area = mode.width * mode.height
   chosen_area = chosen.mode.width * chosen.mode.height
   if area != chosen_area { return area > chosen_area }
@@ -167,7 +167,7 @@ fn fit_blanking(mode: Mode, given: GivenClocks, blanking: Blanking, ceiling: Kil
 
 // The width settles the last ties, so that the order in which a device lists its modes never
 // matters.
-fn Signal.outranks(self, other: Signal) -> Bool { @rank() > other.rank() }
+pub fn Signal.outranks(self, other: Signal) -> Bool { @rank() > other.rank() }
 
 fn Signal.rank(self) -> (Int, Int, Bool, Int) {
   (@mode.area(), @mode.refresh_hz.units, @blanking == :reduced, @mode.width)

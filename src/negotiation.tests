@@ -5,7 +5,7 @@ pub fn offering(modes: [Mode], ceiling: Kilohertz, accepts_reduced: Bool = false
   listing(modes.map(each => entry(each)), ceiling, accepts_reduced)
 }
 
-fn listing(entries: [Entry], ceiling: Kilohertz, accepts_reduced: Bool = false) -> Capabilities {
+pub fn listing(entries: [Entry], ceiling: Kilohertz, accepts_reduced: Bool = false) -> Capabilities {
   Capabilities {
     offers: Offers(entries) catch _ { panic("a test gave a clock that's too low") },
     accepts_reduced_blanking: accepts_reduced,
@@ -13,7 +13,7 @@ fn listing(entries: [Entry], ceiling: Kilohertz, accepts_reduced: Bool = false) 
   }
 }
 
-fn describe(outcome: Outcome) -> Text {
+pub fn describe(outcome: Outcome) -> Text {
   match outcome {
     :agreed(Signal { mode: chosen, blanking, .. }) => "{chosen.width}x{chosen.height}@{chosen.refresh_hz.text().without_trailing_zeros()} {blanking.name}"
     :no_mode(mismatch) => "{mismatch.reason.name} {mismatch.source_max_pixel_clock_khz} and {mismatch.monitor_max_pixel_clock_khz}"
