@@ -5,7 +5,11 @@ pub fn offering(modes: [Mode], ceiling: Kilohertz, accepts_reduced: Bool = false
   listing(modes.map(each => entry(each)), ceiling, accepts_reduced)
 }
 
-pub fn listing(entries: [Entry], ceiling: Kilohertz, accepts_reduced: Bool = false) -> Capabilities {
+pub fn listing(
+  entries: [Entry],
+  ceiling: Kilohertz,
+  accepts_reduced: Bool = false,
+) -> Capabilities {
   Capabilities {
     offers: Offers(entries) catch _ { panic("a test gave a clock that's too low") },
     accepts_reduced_blanking: accepts_reduced,

@@ -1,18 +1,16 @@
 // Technicians ask which mode a pairing will use. It's worked out from the sets as they are now.
 import error
 import filters { Filter }
-import json
-import sql { Row }
+import sql
 import server/db { Page, Tx }
 import server/http { Request }
 import server/owned
 import server/verbs { Verbs }
 import ./access { Technician }
 import ./devices { Device, Kind }
-import ./negotiation { Capabilities, Kilohertz }
-import ./offers { Entry, Offers }
-import ./pairing { Label, Pairing, Position, Room, Side, Window }
+import ./pairing { Pairing, Position, Room, Side, Window }
 import ./search
+import ./stored_sets { Registered, registered }
 import ./timing { Hertz, Mode, Pixels }
 
 pub fn add_routes(edit router: http.Router<Text>) {
@@ -125,38 +123,8 @@ fn load_window(edit tx: Tx, technician: Technician, wanted: Survey, after: Posit
   WindowRows { sources, monitors, room }
 }
 
-// ## Reading capability sets
-
 fn registered_matching(technician: Technician, kind: Kind, filter: Filter) -> sql.Rows<Registered> {
   matches = search.matching(technician, filter).rows<Device>()
   registered(technician)
     .where("id in (select found.id from {matches} found where found.kind = {kind})")
-}
-
-data Registered is Row {
-  id: Int,
-  name: Text,
-  // Decoding thousands of these would hold up other requests, so `side` does it later.
-  modes: Text,
-  accepts_reduced_blanking: Bool,
-  max_pixel_clock_khz: Kilohertz,
-}
-
-fn registered(technician: Technician) -> sql.Rows<Registered> {
-  """
-    select id, name, modes, accepts_reduced_blanking, max_pixel_clock_khz
-    from {access.devices(technician)} join {access.capability_sets(technician)} on device_id = id
-    """
-}
-
-fn Registered.side(self) -> Side {
-  entries = json.try_decode<List<Entry>>(@modes) else panic("registration only saves valid modes")
-  Side {
-    label: Label { id: @id, name: @name },
-    capabilities: Capabilities {
-      offers: Offers(entries) catch _ { panic("registration only saves valid clocks") },
-      accepts_reduced_blanking: @accepts_reduced_blanking,
-      max_pixel_clock_khz: @max_pixel_clock_khz,
-    },
-  }
 }

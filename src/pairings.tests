@@ -1,6 +1,6 @@
+import json
 import random
 import sim
-import sql
 import server/scenarios { TestClient }
 import ./drawn { Offer }
 import ./main { TestDevice, add_device, log_in, register, with_server }
