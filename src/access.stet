@@ -72,6 +72,24 @@ pub fn own_device(edit tx: Tx, caller: SignedIn<Text>) -> OwnDevice {
   OwnDevice { id, capability_set: CapabilitySets.rows().restrict_to("device_id = {id}") }
 }
 
+pub type Feeds {}
+
+Feeds is tables.Shared { name = "feed" }
+
+pub fn feeds_to_manage(_: Installer) -> sql.Writable<Feeds, sql.Everyone> { Feeds.rows() }
+
+pub fn feeds(_: Technician) -> sql.Rows<Feeds> { Feeds.rows().read_only() }
+
+pub type FeedMonitors {}
+
+FeedMonitors is tables.Shared { name = "feed_monitor" }
+
+pub fn feed_monitors_to_manage(_: Installer) -> sql.Writable<FeedMonitors, sql.Everyone> {
+  FeedMonitors.rows()
+}
+
+pub fn feed_monitors(_: Technician) -> sql.Rows<FeedMonitors> { FeedMonitors.rows().read_only() }
+
 pub type SavedSearches {}
 
 SavedSearches is tables.OfMember {

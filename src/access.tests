@@ -20,10 +20,18 @@ fn set_up_technician(name: Str) -> Customer {
   _ = technician.get("/devices?search={name}-first&filter=modes.width%3E1&sort=name")
   _ = technician.get("/pairings/{source.id}/{monitor.id}")
   _ = technician.get("/pairings?below=3840x2160@60&source_search={name}-first&after=0-0")
+  feed = main.feed_body("{name}'s hall", source.id, [(monitor.id, 165_000)], 340_000)
+  _ = technician.get("/feeds/{installer.post("/feeds", feed).int_at("id")}")
   Customer {
     people: [technician],
     staff: [installer],
-    staff_only: ["/technicians/*", "POST /devices", "DELETE /devices/:id", "/devices/:id/key"],
+    staff_only: [
+      "/technicians/*",
+      "POST /devices",
+      "DELETE /devices/:id",
+      "/devices/:id/key",
+      "POST /feeds",
+    ],
   }
 }
 
@@ -55,6 +63,8 @@ fn set_up_with_rules(name: Str) -> Customer {
   customer.never_changes = [
     ([technician], "select * from capability_set order by device_id"),
     ([technician], "select * from device order by id"),
+    ([technician], "select * from feed order by id"),
+    ([technician], "select * from feed_monitor order by feed_id, place"),
   ]
   customer
 }
@@ -65,7 +75,7 @@ test "technicians and devices are kept apart, and out of the installer's routes"
   access_test.run(
     with_server,
     set_up_with_rules,
-    [:shared("GET /devices/*"), :shared("GET /pairings/*")],
+    [:shared("GET /devices/*"), :shared("GET /pairings/*"), :shared("GET /feeds/*")],
     read_rows: test_db.rows,
   )
 }

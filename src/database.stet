@@ -51,5 +51,24 @@ pub Migrations is db.Schema {
           primary key (member_id, name))
         """,
     ),
+    // The keys to `device` don't cascade, so a device can't be deleted while a feed names it.
+    db.step(
+      "create_feed",
+      """
+        create table feed (
+          id bigserial primary key,
+          name text not null unique,
+          source_id bigint not null references device,
+          max_pixel_clock_khz bigint check (max_pixel_clock_khz > 0));
+        create index feed_by_source on feed (source_id);
+        create table feed_monitor (
+          feed_id bigint not null references feed on delete cascade,
+          place bigint not null,
+          monitor_id bigint not null references device,
+          max_pixel_clock_khz bigint check (max_pixel_clock_khz > 0),
+          primary key (feed_id, place),
+          unique (monitor_id, feed_id))
+        """,
+    ),
   ]
 }

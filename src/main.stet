@@ -17,6 +17,7 @@ import ./accounts
 import ./database
 import ./device_keys
 import ./devices
+import ./feeds
 import ./pairings
 import ./registration
 import ./saved_searches
@@ -52,6 +53,7 @@ fn add_routes(edit router: http.Router<Text>) {
   search.add_routes(edit router)
   saved_searches.add_routes(edit router)
   pairings.add_routes(edit router)
+  feeds.add_routes(edit router)
   router.health("/healthz", () => true)
 }
 

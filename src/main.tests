@@ -103,3 +103,20 @@ pub fn listed(page: Reply, field: Str) -> List<Text> {
 pub fn save_search(technician: TestClient, name: Str, filter: Str) -> Reply {
   technician.put("/searches/{name}", json.object().put("filter", filter).finish())
 }
+
+// Each monitor comes with its cable's ceiling. A ceiling that's none is left out.
+pub fn feed_body(
+  name: Str,
+  source_id: Int,
+  monitors: [(Int, Int?)],
+  splitter: Int? = none,
+) -> Text {
+  outputs = monitors.map(((id, cable)) => with_ceiling(`"monitor_id":` + "{id}", cable))
+  members = `"name":` + json.quote(name) + `,"source_id":` + "{source_id}"
+  with_ceiling(members + `,"monitors":[` + outputs.join(",") + "]", splitter)
+}
+
+fn with_ceiling(members: Str, ceiling: Int?) -> Text {
+  khz = ceiling else return "\{{members}}"
+  "\{{members}," + `"max_pixel_clock_khz":` + "{khz}}"
+}

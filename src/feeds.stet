@@ -1,0 +1,147 @@
+// The installer saves feeds, and technicians ask for their modes, from the sets as they are now.
+import error
+import json { Json }
+import sql { Row }
+import server/db { Tx }
+import server/http { Created }
+import server/row
+import server/verbs { Verbs }
+import ./access { Installer, Technician }
+import ./devices { Kind }
+import ./feed { Feed, Output, Outputs, Plan, Sets }
+import ./negotiation { Kilohertz }
+import ./stored_sets { Registered }
+
+pub fn add_routes(edit router: http.Router<Text>) {
+  // A repeat's reply is made afresh, since the first may name a device that has been removed.
+  router.change_then("POST /feeds", add, show_added)
+  router.query("GET /feeds/:id", show)
+}
+
+// ## Saving
+
+const max_feeds = 2_000
+
+// The database would refuse a NUL too, but without naming the field.
+type Name = Text where 1 <= it.char_count() <= 100, not it.contains("\0"), "can't have a NUL"
+
+data NewFeed is Json {
+  name: Name,
+  source_id: Int,
+  max_pixel_clock_khz: Kilohertz? = none,
+  monitors: Outputs,
+}
+
+fn add(installer: Installer, edit tx: Tx, new: NewFeed) -> http.Noted<db.NoNote, Int> {
+  check_devices(installer, edit tx, new)
+  feeds = access.feeds_to_manage(installer)
+  if row.required(tx.one<Int>("select count(*) from {feeds}")) >= max_feeds {
+    fail error.conflict("a venue can have {max_feeds} feeds", code: "too_many_feeds")
+  }
+
+  if find_named(installer, edit tx, new.name) is not none { fail name_taken() }
+  id = row.required(tx.execute_one<Int>("""
+    insert into {feeds} (name, source_id, max_pixel_clock_khz)
+    values ({new.name}, {new.source_id}, {new.max_pixel_clock_khz}) returning id
+    """))
+  add_outputs(installer, edit tx, id, new.monitors)
+  http.Noted { note: (), reply: id }
+}
+
+fn check_devices(installer: Installer, edit tx: Tx, new: NewFeed) {
+  if ids_of_kind(installer, edit tx, :source, [new.source_id]).is_empty() {
+    fail error.with_field(error.bad_request("must be a source's id"), "source_id")
+  }
+
+  ids = new.monitors.map(output => output.monitor_id)
+  known = ids_of_kind(installer, edit tx, :monitor, ids)
+  for i, id in ids {
+    field = "monitors[{i}].monitor_id"
+    if not known.has(id) {
+      fail error.with_field(error.bad_request("must be a monitor's id"), field)
+    }
+
+    if ids[..i].has(id) {
+      fail error.with_field(error.bad_request("is listed twice"), field)
+    }
+  }
+}
+
+fn ids_of_kind(installer: Installer, edit tx: Tx, kind: Kind, ids: [Int]) -> List<Int> {
+  tx.all<Int>(
+    "select id from {access.devices_to_manage(installer)} where id = any({ids}) and kind = {kind}"
+  )
+}
+
+fn find_named(installer: Installer, edit tx: Tx, name: Str) -> Int? {
+  tx.one<Int>("select id from {access.feeds_to_manage(installer)} where name = {name}")
+}
+
+fn name_taken() -> error.Error {
+  error.conflict("another feed has that name", code: "name_taken")
+}
+
+data OutputRow is Row { feed_id: Int, place: Int, monitor_id: Int, max_pixel_clock_khz: Int? }
+
+fn add_outputs(installer: Installer, edit tx: Tx, feed_id: Int, outputs: [Output]) {
+  rows = List.filled_by(outputs.size, place => {
+    Output { monitor_id, max_pixel_clock_khz } = outputs[place]
+    OutputRow { feed_id, place, monitor_id, max_pixel_clock_khz }
+  })
+
+  _ = tx.insert_all(access.feed_monitors_to_manage(installer), rows)
+}
+
+// ## Showing
+
+fn show(technician: Technician, edit tx: Tx, id: Int) -> Feed {
+  error.found(find(technician, edit tx, id))
+}
+
+fn show_added(installer: Installer, edit tx: Tx, id: Int) -> Created<Feed>? {
+  Created(try find(http.caller_of_staff(installer), edit tx, id))
+}
+
+fn find(technician: Technician, edit tx: Tx, id: Int) -> Feed? {
+  plan = (try tx.find<Saved>(saved(technician), id)).plan()
+  plan.show(decode(load_sets(technician, edit tx, plan.device_ids())))
+}
+
+data Saved is Row {
+  id: Int,
+  name: Text,
+  source_id: Int,
+  max_pixel_clock_khz: Kilohertz?,
+  monitors: json.AsText<Outputs>,
+}
+
+fn saved(technician: Technician) -> sql.Rows<Saved> {
+  """
+    select id, name, source_id, max_pixel_clock_khz,
+      to_json(array(
+        select json_build_object('monitor_id', monitor_id, 'max_pixel_clock_khz', output.max_pixel_clock_khz)
+        from {access.feed_monitors(technician)} output where output.feed_id = feed.id
+        order by place)) as monitors
+    from {access.feeds(technician)}
+    """
+}
+
+fn Saved.plan(self) -> Plan {
+  Plan {
+    id: @id,
+    name: @name,
+    source_id: @source_id,
+    max_pixel_clock_khz: @max_pixel_clock_khz,
+    monitors: @monitors.value,
+  }
+}
+
+fn load_sets(technician: Technician, edit tx: Tx, ids: [Int]) -> List<Registered> {
+  tx.all<Registered>(
+    "select * from {stored_sets.registered(technician)} found where id = any({ids})"
+  )
+}
+
+fn decode(rows: [Registered]) -> Sets {
+  Map.of(rows, device => (device.id, Frozen.of(device.capabilities())))
+}

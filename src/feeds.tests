@@ -1,0 +1,213 @@
+import sql
+import tasks
+import server/scenarios { Reply, TestClient, kill, start }
+import ./main { TestDevice, add_device, feed_body, register, with_server }
+
+with scenarios
+
+// The venue that most scenes start from. Its devices have these ids.
+pub data Venue { installer: TestClient, stage: TestDevice, wall: TestDevice, lectern: TestDevice }
+
+pub const stage_id = 1
+pub const wall_id = 2
+pub const projector_id = 3
+pub const lectern_id = 4
+
+const wall_modes: [Str] = ["3840x2160@60", "3840x2160@30", "1920x1080@60", "1280x720@60"]
+const projector_modes: [Str] = ["1920x1200@60", "1920x1080@60", "1280x800@60", "1280x720@60"]
+
+const stage_modes: [Str] = [
+  "3840x2160@60", "3840x2160@30", "1920x1200@60", "1920x1080@60", "1280x800@60", "1280x720@60",
+]
+
+pub fn set_up() -> Venue {
+  installer = main.log_in("installer")
+  stage = add_device(installer, "Stage", "source")
+  wall = add_device(installer, "Wall", "monitor")
+  projector = add_device(installer, "Projector", "monitor")
+  lectern = add_device(installer, "Lectern", "monitor")
+  _ = register(stage, stage_modes, 600_000, true)
+  _ = register(wall, wall_modes, 600_000)
+  _ = register(projector, projector_modes, 165_000, true)
+  _ = register(lectern, ["1280x800@60", "1280x720@60"], 110_000, true)
+  Venue { installer, stage, wall, lectern }
+}
+
+// A feed from Stage, with no ceilings of its own.
+pub fn plain_feed(name: Str, monitor_ids: [Int]) -> Text {
+  feed_body(name, stage_id, monitor_ids.map(id => (id, none)))
+}
+
+// The reply has to be the feed as it's then shown.
+pub fn add_feed(installer: TestClient, body: Str) -> Reply {
+  added = installer.post("/feeds", body)
+  expect added.status() == 201
+  expect installer.get("/feeds/{added.int_at("id")}").body == added.body
+  added
+}
+
+fn summary(shown: Reply, at: Str = "result") -> Text {
+  match shown.text_at("{at}.outcome") {
+    "agreed" => {
+      size = "{shown.int_at("{at}.mode.width")}x{shown.int_at("{at}.mode.height")}"
+      refresh = shown.json_at("{at}.mode.refresh_hz").replace(".000", "")
+      "{size}@{refresh} {shown.text_at("{at}.blanking")} {shown.int_at("{at}.pixel_clock_khz")}"
+    }
+    "no_mode" => {
+      ceilings = ["source", "monitor"].map(side => shown.json_at("{at}.{side}_max_pixel_clock_khz"))
+      "{shown.text_at("{at}.reason")} {ceilings.join(" ")}"
+    }
+    else => shown.json_at(at)
+  }
+}
+
+fn each_alone(shown: Reply) -> List<Text> {
+  List.filled_by(shown.int_at("monitors.size"), i => summary(shown, "monitors.{i}.alone"))
+}
+
+// ## A feed's mode
+
+test "a feed has the best mode that its monitors share, and outlasts a restart" {
+  with_server(() => {
+    installer = set_up().installer
+    hall = add_feed(installer, plain_feed("Hall", [wall_id, projector_id]))
+    expect summary(hall) == "1920x1080@60 standard 148500"
+    expect each_alone(hall) == ["3840x2160@60 standard 594000", "1920x1200@60 reduced 154000"]
+
+    kill()
+    start([])
+    expect installer.get("/feeds/1").body == hall.body
+    expect installer.get("/feeds/2").status() == 404
+  })
+}
+
+test "a feed to one monitor is their pairing, until a cable or the splitter holds it back" {
+  with_server(() => {
+    installer = set_up().installer
+    pairing = installer.get("/pairings/1/2")
+    expect add_feed(installer, plain_feed("Hall", [wall_id])).json_at("result")
+      == pairing.json_at("result")
+
+    cases: [(Int, Str)] = [
+      (297_000, "3840x2160@30 standard 297000"),
+      (296_999, "1920x1080@60 standard 148500"),
+    ]
+    for (khz, expected) in cases {
+      by_cable = feed_body("Cable {khz}", stage_id, [(wall_id, khz)])
+      by_splitter = feed_body("Splitter {khz}", stage_id, [(wall_id, none)], khz)
+      for body in [by_cable, by_splitter] {
+        shown = add_feed(installer, body)
+        expect summary(shown) == expected and each_alone(shown) == [expected]
+      }
+    }
+
+    expect installer.get("/pairings/1/2").body == pairing.body
+    expect summary(pairing) == "3840x2160@60 standard 594000"
+  })
+}
+
+test "a feed with no mode says why, and names the lowest ceiling at each end" {
+  with_server(() => {
+    Venue { installer, lectern, .. } = set_up()
+    body = feed_body("Hall", stage_id, [(wall_id, 74_249), (projector_id, none)], 300_000)
+    hall = add_feed(installer, body)
+    expect summary(hall) == "over_ceiling 300000 74249"
+    expect each_alone(hall) == ["over_ceiling 300000 74249", "1920x1200@60 reduced 154000"]
+    expect hall.json_at("max_pixel_clock_khz") == "300000"
+    expect hall.json_at("monitors.0.max_pixel_clock_khz") == "74249"
+    expect hall.json_at("monitors.1.max_pixel_clock_khz") == "null"
+
+    expect summary(add_feed(installer, plain_feed("Side", [wall_id, lectern_id])))
+      == "1280x720@60 standard 74250"
+    _ = register(lectern, ["1280x800@60"], 110_000, true)
+    expect summary(installer.get("/feeds/2")) == "nothing_in_common 600000 110000"
+  })
+}
+
+test "one monitor's given clock doesn't stand in for another's calculated one" {
+  with_server(() => {
+    installer = main.log_in("installer")
+    source = add_device(installer, "Source", "source")
+    (first, second) = (add_device(installer, "A", "monitor"), add_device(installer, "B", "monitor"))
+    for device in [source, second] {
+      _ = register(device, ["2560x1080@60", "1920x1080@60"], 340_000)
+    }
+
+    _ = register(first, ["2560x1080@60 standard=198000", "1920x1080@60"], 200_000)
+    shown = add_feed(installer, feed_body("Bar", source.id, [(first.id, none), (second.id, none)]))
+    expect summary(shown) == "1920x1080@60 standard 148500"
+    expect each_alone(shown) == ["2560x1080@60 standard 198000", "2560x1080@60 standard 230000"]
+
+    _ = register(second, ["2560x1080@60 standard=185580", "1920x1080@60"], 340_000)
+    expect summary(installer.get("/feeds/1")) == "2560x1080@60 standard 198000"
+  })
+}
+
+test "a feed can be planned before its devices have registered" {
+  with_server(() => {
+    installer = set_up().installer
+    foyer = add_device(installer, "Foyer", "monitor")
+    shown = add_feed(installer, plain_feed("Hall", [foyer.id, wall_id]))
+    waiting = `{"outcome":"not_registered","device_ids":[5]}`
+    expect shown.json_at("result") == waiting
+    expect each_alone(shown) == [waiting, "3840x2160@60 standard 594000"]
+
+    _ = register(foyer, wall_modes, 600_000)
+    expect summary(installer.get("/feeds/1")) == "3840x2160@60 standard 594000"
+  })
+}
+
+// ## Refusals
+
+// Each comes with the field that's at fault.
+fn bad_feeds() -> List<(Text, Text)> {
+  good = feed_body("Side", stage_id, [(wall_id, 165_000)], 340_000)
+  [
+    (feed_body("Side", wall_id, [(wall_id, none)]), "source_id"),
+    (feed_body("Side", Int.max_value(), [(wall_id, none)]), "source_id"),
+    (plain_feed("Side", []), "monitors"),
+    (plain_feed("Side", List.filled_by(65, i => i + 2)), "monitors"),
+    (plain_feed("Side", [wall_id, wall_id]), "monitors[1].monitor_id"),
+    (plain_feed("Side", [wall_id, stage_id]), "monitors[1].monitor_id"),
+    (plain_feed("Side", [wall_id, 99]), "monitors[1].monitor_id"),
+    (good.replace("165000", "0"), "monitors[0].max_pixel_clock_khz"),
+    (good.replace("165000", "1.5"), "monitors[0].max_pixel_clock_khz"),
+    (good.replace("340000", "0"), "max_pixel_clock_khz"),
+    (good.replace("Side", ""), "name"),
+    (good.replace("Side", "é".repeat(101)), "name"),
+    (good.replace("Side", `a\u0000b`), "name"),
+  ]
+}
+
+test "a bad feed is refused by the field that's at fault, and isn't saved" {
+  with_server(() => {
+    installer = set_up().installer
+    for (body, field) in bad_feeds() {
+      refused = installer.post("/feeds", body)
+      expect refused.status() == 400 and refused.text_at("field") == field
+    }
+
+    name = "é".repeat(100)
+    nulls = feed_body(name, stage_id, [(wall_id, 7)], 7).replace(":7", ":null")
+    expect add_feed(installer, nulls).int_at("id") == 1
+
+    taken = installer.post("/feeds", plain_feed(name, [lectern_id]))
+    expect taken.status() == 409 and taken.text_at("code") == "name_taken"
+    expect installer.get("/feeds/2").status() == 404
+  })
+}
+
+const all_but_one_feed: [Sql] = [
+  "insert into device (name, kind) values ('Stage', 'source'), ('Wall', 'monitor')",
+  "insert into feed (name, source_id) select n, 1 from generate_series(1, 1999) n",
+  "insert into feed_monitor select id, 0, 2 from feed",
+]
+
+test "of three feeds added at once, only one gets the last place" {
+  main.with_rows(all_but_one_feed, () => {
+    installer = main.log_in("installer")
+    replies = tasks.map_index(3, i => installer.post("/feeds", plain_feed("Hall {i}", [wall_id])))
+    expect replies.map(reply => reply.status()).sorted() == [201, 409, 409]
+    expect replies.count(reply => reply.contains("too_many_feeds")) == 2
+  })
+}
