@@ -21,7 +21,11 @@ fn set_up_technician(name: Str) -> Customer {
   _ = technician.get("/pairings/{source.id}/{monitor.id}")
   _ = technician.get("/pairings?below=3840x2160@60&source_search={name}-first&after=0-0")
   feed = main.feed_body("{name}'s hall", source.id, [(monitor.id, 165_000)], 340_000)
-  _ = technician.get("/feeds/{installer.post("/feeds", feed).int_at("id")}")
+  feed_id = installer.post("/feeds", feed).int_at("id")
+  planned = main.enroll(installer, "{name}'s planned", "monitor").int_at("id")
+  wider = main.feed_body("{name}'s hall", source.id, [(monitor.id, 165_000), (planned, none)])
+  _ = installer.put("/feeds/{feed_id}", wider)
+  _ = technician.get("/feeds/{feed_id}")
   Customer {
     people: [technician],
     staff: [installer],
@@ -30,7 +34,7 @@ fn set_up_technician(name: Str) -> Customer {
       "POST /devices",
       "DELETE /devices/:id",
       "/devices/:id/key",
-      "POST /feeds",
+      "POST PUT DELETE /feeds/*",
     ],
   }
 }

@@ -16,6 +16,8 @@ pub fn add_routes(edit router: http.Router<Text>) {
   // A repeat's reply is made afresh, since the first may name a device that has been removed.
   router.change_then("POST /feeds", add, show_added)
   router.query("GET /feeds/:id", show)
+  router.change("PUT /feeds/:id", replace_feed)
+  router.change("DELETE /feeds/:id", remove)
 }
 
 // ## Saving
@@ -46,6 +48,28 @@ fn add(installer: Installer, edit tx: Tx, new: NewFeed) -> http.Noted<db.NoNote,
     """))
   add_outputs(installer, edit tx, id, new.monitors)
   http.Noted { note: (), reply: id }
+}
+
+fn replace_feed(installer: Installer, edit tx: Tx, id: Int, new: NewFeed) {
+  // A new field won't compile until it's listed here.
+  NewFeed { name, source_id, max_pixel_clock_khz, monitors } = new
+  feeds = access.feeds_to_manage(installer)
+  _ = error.found(tx.one<Int>("select id from {feeds} where id = {id} for update"))
+  check_devices(installer, edit tx, new)
+  if find_named(installer, edit tx, name) is some(holder) and holder != id { fail name_taken() }
+
+  tx.execute("""
+    update {feeds}
+    set name = {name}, source_id = {source_id}, max_pixel_clock_khz = {max_pixel_clock_khz}
+    where id = {id}
+    """)
+  tx.execute("delete from {access.feed_monitors_to_manage(installer)} where feed_id = {id}")
+  add_outputs(installer, edit tx, id, monitors)
+}
+
+// Its outputs go with it.
+fn remove(installer: Installer, edit tx: Tx, id: Int) {
+  tx.must_change("delete from {access.feeds_to_manage(installer)} where id = {id}")
 }
 
 fn check_devices(installer: Installer, edit tx: Tx, new: NewFeed) {

@@ -157,7 +157,79 @@ test "a feed can be planned before its devices have registered" {
   })
 }
 
+// ## Replacing and removing
+
+test "a feed that's replaced keeps its id and nothing else" {
+  with_server(() => {
+    installer = set_up().installer
+    laptop = add_device(installer, "Laptop", "source")
+    old_body = feed_body("Old", laptop.id, [(wall_id, 1), (projector_id, 2), (lectern_id, 3)], 4)
+    _ = add_feed(installer, old_body)
+    side = add_feed(installer, plain_feed("Side", [wall_id]))
+
+    expect installer.put("/feeds/1", plain_feed("Hall", [lectern_id, projector_id])).status() == 204
+    hall = installer.get("/feeds/1")
+    expect hall.body.starts_with(`{"id":1,"name":"Hall","source_id":1,"max_pixel_clock_khz":null,`)
+    expect hall.int_at("monitors.size") == 2
+    expect hall.int_at("monitors.0.monitor_id") == lectern_id
+    expect hall.int_at("monitors.1.monitor_id") == projector_id
+    expect summary(hall) == "1280x800@60 reduced 71000"
+
+    // It may keep its own name.
+    all_three = plain_feed("Hall", [wall_id, projector_id, lectern_id])
+    expect installer.put("/feeds/1", all_three).status() == 204
+    expect summary(installer.get("/feeds/1")) == "1280x720@60 standard 74250"
+    expect installer.get("/feeds/2").body == side.body
+  })
+}
+
+test "a feed that's removed is unknown, and frees its name" {
+  with_server(() => {
+    installer = set_up().installer
+    body = plain_feed("Hall", [wall_id])
+    _ = add_feed(installer, body)
+    side = add_feed(installer, plain_feed("Side", [wall_id]))
+    expect installer.delete("/feeds/1").status() == 204
+    for method in ["GET", "PUT", "DELETE"] {
+      expect installer.call(method, "/feeds/1", if method == "PUT" { body } else { "" }).status()
+        == 404
+    }
+
+    expect installer.get("/feeds/2").body == side.body
+    expect add_feed(installer, body).int_at("id") == 3
+  })
+}
+
+test "a repeated request makes one feed, and shows it as it is now" {
+  with_server(() => {
+    installer = set_up().installer
+    (retrying, body) =
+      (installer.with_header("idempotency-key", "a"), plain_feed("Hall", [wall_id]))
+    expect add_feed(retrying, body).body == add_feed(retrying, body).body
+
+    _ = installer.put("/feeds/1", plain_feed("Hall", [lectern_id]))
+    expect add_feed(retrying, body).int_at("monitors.0.monitor_id") == lectern_id
+
+    _ = installer.delete("/feeds/1")
+    expect retrying.post("/feeds", body).text_at("code") == "already_done"
+  })
+}
+
 // ## Refusals
+
+test "a technician may only read a feed" {
+  with_server(() => {
+    installer = set_up().installer
+    ann = main.add_technician(installer, "ann")
+    hall = add_feed(installer, plain_feed("Hall", [wall_id]))
+    body = plain_feed("Side", [lectern_id])
+    for refused in [ann.post("/feeds", body), ann.put("/feeds/1", body), ann.delete("/feeds/1")] {
+      expect refused.status() == 403 and refused.body == main.enroll(ann, "Foyer", "monitor").body
+    }
+
+    expect ann.get("/feeds/1").body == hall.body
+  })
+}
 
 // Each comes with the field that's at fault.
 fn bad_feeds() -> List<(Text, Text)> {
@@ -197,6 +269,22 @@ test "a bad feed is refused by the field that's at fault, and isn't saved" {
   })
 }
 
+test "a replacement that's refused leaves the feed as it was" {
+  with_server(() => {
+    installer = set_up().installer
+    hall = add_feed(installer, feed_body("Hall", stage_id, [(projector_id, 160_000)], 300_000))
+    for (body, field) in bad_feeds() {
+      refused = installer.put("/feeds/1", body)
+      expect refused.status() == 400 and refused.text_at("field") == field
+    }
+
+    _ = add_feed(installer, plain_feed("Side", [wall_id]))
+    taken = installer.put("/feeds/1", plain_feed("Side", [wall_id]))
+    expect taken.status() == 409 and taken.text_at("code") == "name_taken"
+    expect installer.get("/feeds/1").body == hall.body
+  })
+}
+
 const all_but_one_feed: [Sql] = [
   "insert into device (name, kind) values ('Stage', 'source'), ('Wall', 'monitor')",
   "insert into feed (name, source_id) select n, 1 from generate_series(1, 1999) n",
@@ -209,5 +297,9 @@ test "of three feeds added at once, only one gets the last place" {
     replies = tasks.map_index(3, i => installer.post("/feeds", plain_feed("Hall {i}", [wall_id])))
     expect replies.map(reply => reply.status()).sorted() == [201, 409, 409]
     expect replies.count(reply => reply.contains("too_many_feeds")) == 2
+
+    expect installer.put("/feeds/1", plain_feed("Side", [wall_id])).status() == 204
+    expect installer.delete("/feeds/2").status() == 204
+    expect installer.post("/feeds", plain_feed("Bar", [wall_id])).status() == 201
   })
 }
