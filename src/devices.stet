@@ -10,6 +10,7 @@ import server/row_ids { Id }
 import server/verbs { Verbs }
 import ./access { Devices, Installer, Technician }
 import ./device_keys
+import ./feeds
 import ./offers { Entry }
 
 pub fn add_routes(edit router: http.Router<Text>) {
@@ -50,6 +51,7 @@ fn enroll(installer: Installer, edit tx: Tx, new: NewDevice) -> Created<Enrolled
 
 // Its capability set goes with it.
 fn remove(installer: Installer, edit tx: Tx, id: Int) {
+  feeds.check_not_in_feed(installer, edit tx, id)
   device_keys.revoke(installer, edit tx, id)
   tx.must_change("delete from {access.devices_to_manage(installer)} where id = {id}")
 }

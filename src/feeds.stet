@@ -3,7 +3,7 @@ import error
 import json { Json }
 import sql { Row }
 import server/db { Tx }
-import server/http { Created }
+import server/http { Created, Request, Response }
 import server/row
 import server/verbs { Verbs }
 import ./access { Installer, Technician }
@@ -114,6 +114,36 @@ fn add_outputs(installer: Installer, edit tx: Tx, feed_id: Int, outputs: [Output
   })
 
   _ = tx.insert_all(access.feed_monitors_to_manage(installer), rows)
+}
+
+// ## Keeping a feed's devices
+
+// An error's own message is logged, so it can't hold a feed's name. `render_error` puts that in.
+pub fn check_not_in_feed(installer: Installer, edit tx: Tx, device_id: Int) {
+  name = tx.one<Text>("""
+    select name from {access.feeds_to_manage(installer)}
+    where id in (
+      select sourced.id from {access.feeds_to_manage(installer)} sourced
+      where sourced.source_id = {device_id}
+      union all
+      select output.feed_id from {access.feed_monitors_to_manage(installer)} output
+      where output.monitor_id = {device_id})
+    order by id limit 1
+    """)
+    else return
+
+  refusal = error.conflict("the device is in a feed", code: "in_feed")
+  fail error.with_sentence(refusal, `the device is in the feed "{name}"`, [("name", name)])
+}
+
+// Like http.json_errors, but an `in_feed` names its feed.
+pub fn render_error(request: Request, e: error.Error) -> Response {
+  if e.client_code() == "in_feed" and e.sentence() is some((sentence, [(_, name)])) {
+    body = json.object().put("error", sentence.replace(`{name}`, name)).put("code", "in_feed")
+    return http.json(e.status, body.finish())
+  }
+
+  http.json_errors(request, e)
 }
 
 // ## Showing

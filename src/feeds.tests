@@ -215,6 +215,51 @@ test "a repeated request makes one feed, and shows it as it is now" {
   })
 }
 
+// ## Removing a device
+
+test "a device can't be removed while it's in a feed, and keeps its set and its key" {
+  with_server(() => {
+    Venue { installer, stage, wall, .. } = set_up()
+    _ = add_feed(installer, plain_feed("Hall", [projector_id, wall_id]))
+    for device in [wall, stage] {
+      before = installer.get("/devices/{device.id}").body
+      refused = installer.delete("/devices/{device.id}")
+      expect refused.status() == 409
+      expect refused.body == `{"error":"the device is in the feed \"Hall\"","code":"in_feed"}`
+      expect installer.get("/devices/{device.id}").body == before
+      expect register(device, wall_modes, 600_000).status() == 204
+    }
+
+    _ = installer.put("/feeds/1", plain_feed("Hall", [projector_id]))
+    expect installer.delete("/devices/{wall_id}").status() == 204
+    expect installer.delete("/devices/{stage_id}").status() == 409
+    _ = installer.delete("/feeds/1")
+    for id in [stage_id, projector_id] { expect installer.delete("/devices/{id}").status() == 204 }
+  })
+}
+
+test "the refusal names a feed that has the device, whatever its name" {
+  with_server(() => {
+    installer = set_up().installer
+    _ = add_feed(installer, plain_feed("Hall", [wall_id]))
+    for name in [`Écran "2" \ {name}`, "a\nb", "字".repeat(100)] {
+      id = add_feed(installer, plain_feed(name, [lectern_id])).int_at("id")
+      expect installer.delete("/devices/{lectern_id}").text_at("error").contains(name)
+      _ = installer.delete("/feeds/{id}")
+    }
+  })
+}
+
+test "the key of a device that's in a feed can be revoked, and the feed keeps its mode" {
+  with_server(() => {
+    Venue { installer, wall, .. } = set_up()
+    hall = add_feed(installer, plain_feed("Hall", [wall_id]))
+    expect installer.delete("/devices/{wall_id}/key").status() == 204
+    expect register(wall, [], 1).status() == 401
+    expect installer.get("/feeds/1").body == hall.body
+  })
+}
+
 // ## Refusals
 
 test "a technician may only read a feed" {
