@@ -26,6 +26,7 @@ fn set_up_technician(name: Str) -> Customer {
   wider = main.feed_body("{name}'s hall", source.id, [(monitor.id, 165_000), (planned, none)])
   _ = installer.put("/feeds/{feed_id}", wider)
   _ = technician.get("/feeds/{feed_id}")
+  _ = technician.get("/feeds?below=3840x2160@60&after=0")
   Customer {
     people: [technician],
     staff: [installer],

@@ -4,6 +4,7 @@ must not panic
 import json { Json }
 import ./negotiation { Capabilities, Kilohertz, Mismatch, Signal }
 import ./splitter { Branch, Run }
+import ./timing { Mode }
 
 // One of the splitter's outputs: a monitor, and its cable's ceiling.
 pub data Output is Json { monitor_id: Int, max_pixel_clock_khz: Kilohertz? = none }
@@ -85,4 +86,30 @@ fn Plan.run(self, outputs: Outputs, sets: Sets) -> Run? {
   }
 
   Run { source: try sets.get(@source_id), splitter_khz: @max_pixel_clock_khz, branches }
+}
+
+// ## Pages
+
+// A feed with no mode, or with a device that hasn't registered, is below every target.
+fn Outcome.is_below(self, target: Mode) -> Bool {
+  :agreed(signal) = self else return true
+  signal.is_below(target)
+}
+
+// `next` is the id of the last feed that was looked at, or none if there are no more.
+pub data Page { items: List<Feed>, next: Int? }
+
+// Looks at up to `room` of the plans, for the first `limit` that are below the target if there is
+// one.
+pub fn page(plans: [Plan], sets: Sets, target: Mode?, room: Size, limit: Size) -> Page {
+  require room >= 1, limit >= 1
+
+  var items = List<Feed>()
+  for i, plan in plans {
+    if i == room or items.size == limit { return Page { items, next: plans[i - 1].id } }
+    if target is some(mode) and not plan.outcome(plan.monitors, sets).is_below(mode) { continue }
+    items.push(plan.show(sets))
+  }
+
+  Page { items, next: none }
 }

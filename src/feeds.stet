@@ -2,14 +2,17 @@
 import error
 import json { Json }
 import sql { Row }
-import server/db { Tx }
+import server/db { Page, Tx }
 import server/http { Created, Request, Response }
+import server/owned
 import server/row
 import server/verbs { Verbs }
 import ./access { Installer, Technician }
 import ./devices { Kind }
 import ./feed { Feed, Output, Outputs, Plan, Sets }
 import ./negotiation { Kilohertz }
+import ./pairings
+import ./search
 import ./stored_sets { Registered }
 
 pub fn add_routes(edit router: http.Router<Text>) {
@@ -18,6 +21,9 @@ pub fn add_routes(edit router: http.Router<Text>) {
   router.query("GET /feeds/:id", show)
   router.change("PUT /feeds/:id", replace_feed)
   router.change("DELETE /feeds/:id", remove)
+
+  // In a large venue, a page takes longer to work out than a request is usually allowed.
+  router.with(http.Options { slow: :cut }, group => group.read("GET /feeds", list))
 }
 
 // ## Saving
@@ -160,6 +166,48 @@ fn find(technician: Technician, edit tx: Tx, id: Int) -> Feed? {
   plan = (try tx.find<Saved>(saved(technician), id)).plan()
   plan.show(decode(load_sets(technician, edit tx, plan.device_ids())))
 }
+
+// ## Listing
+
+// This keeps the sets that a request holds to about as many as a page of pairings has. So here too,
+// a page may be short and still have a `next`.
+const max_feeds_per_request = 500
+
+data Survey is http.Query { below: Text? = none }
+
+fn list(
+  technician: Technician,
+  request: Request,
+  wanted: Survey,
+  paging: owned.Wanted<100>,
+) -> Page<Feed> {
+  page = paging.page()
+  target = pairings.check_target(wanted.below)
+  after = error.check_field("after", (page.after else "0").to_int(), "must be a page's next")
+  room = if target is none { page.limit } else { max_feeds_per_request }
+  found = search.take_turn(() => {
+    // One feed more shows whether there's a next page.
+    (plans, rows) = db.snapshot(tx => load_after(technician, edit tx, after, room + 1))
+    request.compute(() => feed.page(plans, decode(rows), target, room, page.limit))
+  })
+
+  Page { items: found.items, next: found.next.map(id => "{id}") }
+}
+
+fn load_after(
+  technician: Technician,
+  edit tx: Tx,
+  after: Int,
+  count: Int,
+) -> (List<Plan>, List<Registered>) {
+  plans = tx.all<Saved>(
+    "select * from {saved(technician)} found where id > {after} order by id limit {count}"
+  ).map(each => each.plan())
+  ids = Set.of(plans.flat_map(plan => plan.device_ids()))
+  (plans, load_sets(technician, edit tx, ids.keys()))
+}
+
+// ## Reading
 
 data Saved is Row {
   id: Int,

@@ -1,6 +1,8 @@
+import json
 import sql
 import tasks
 import server/scenarios { Reply, TestClient, kill, start }
+import ./drawn
 import ./main { TestDevice, add_device, feed_body, register, with_server }
 
 with scenarios
@@ -257,6 +259,71 @@ test "the key of a device that's in a feed can be revoked, and the feed keeps it
     expect installer.delete("/devices/{wall_id}/key").status() == 204
     expect register(wall, [], 1).status() == 401
     expect installer.get("/feeds/1").body == hall.body
+  })
+}
+
+// ## Listing
+
+fn listed_ids(client: TestClient, below: Str, limit: Int) -> List<Int> {
+  drawn.all_items(client, "/feeds?below={below}", limit)
+    .map(item => json.parse(item).at("id").int() catch _ { panic("a feed has no id") })
+}
+
+test "the feeds below a target are listed once each, whatever the page size" {
+  with_server(() => {
+    installer = set_up().installer
+    ann = main.add_technician(installer, "ann")
+    expect ann.get("/feeds").body == `{"items":[]}`
+
+    spare_id = main.enroll(installer, "Spare", "monitor").int_at("id")
+    outputs: [List<Int>] = [[wall_id], [wall_id, projector_id], [lectern_id], [spare_id]]
+    bodies = List.filled_by(4, i => add_feed(installer, plain_feed("Feed {i}", outputs[i])).body)
+    cases: [(Str, List<Int>)] = [
+      ("", [1, 2, 3, 4]),
+      ("3840x2160", [2, 3, 4]),
+      ("1920x1080@60.001", [2, 3, 4]),
+      ("1920x1080@60", [3, 4]),
+      ("1x1", [4]),
+    ]
+    for (target, expected) in cases {
+      for limit in [1, 2, 3, 100] { expect listed_ids(ann, target, limit) == expected }
+    }
+
+    expect drawn.all_items(ann, "/feeds?below=", 3) == bodies
+    _ = add_feed(installer, feed_body("Too slow", stage_id, [(wall_id, 1)]))
+    expect listed_ids(ann, "1x1", 1) == [4, 5]
+    for field in ["below", "after", "limit"] {
+      expect ann.get("/feeds?{field}=4K").text_at("field") == field
+    }
+  })
+}
+
+// A request looks at 500 feeds. The few with no mode are on both sides of those edges, and the
+// third request finds none.
+const full_venue: [Sql] = [
+  "insert into device (name, kind) values ('Stage', 'source'), ('Wall', 'monitor')",
+  """
+    insert into capability_set
+    select id, '[\{"width": 640, "height": 480, "refresh_hz": 60}]', false, 165000, now() from device
+    """,
+  """
+    insert into feed (id, name, source_id, max_pixel_clock_khz)
+    select n, n, 1, case when n in (1, 500, 501, 999, 2000) then 1 end from generate_series(1, 2000) n
+    """,
+  "insert into feed_monitor select id, 0, 2 from feed",
+]
+
+test "no feed is lost between the requests that a full venue needs" {
+  main.with_rows(full_venue, () => {
+    installer = main.log_in("installer")
+    expect installer.get("/feeds?below=1x1&after=1000").body == `{"items":[],"next":"1500"}`
+    for limit in [1, 2, 100] {
+      expect listed_ids(installer, "1x1", limit) == [1, 500, 501, 999, 2_000]
+    }
+
+    first = installer.get("/feeds")
+    expect first.int_at("items.size") == 100 and first.text_at("next") == "100"
+    expect installer.get("/feeds?limit=101").status() == 400
   })
 }
 

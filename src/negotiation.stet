@@ -172,3 +172,8 @@ pub fn Signal.outranks(self, other: Signal) -> Bool { @rank() > other.rank() }
 fn Signal.rank(self) -> (Int, Int, Bool, Int) {
   (@mode.area(), @mode.refresh_hz.units, @blanking == :reduced, @mode.width)
 }
+
+// Modes are ranked as they are when one is chosen, but only by area and refresh.
+pub fn Signal.is_below(self, target: Mode) -> Bool {
+  (@mode.area(), @mode.refresh_hz.units) < (target.area(), target.refresh_hz.units)
+}

@@ -26,7 +26,7 @@ pub fn pair(source: Side, monitor: Side) -> Pairing {
   }
 }
 
-// Modes are ranked as they are when one is chosen. A pairing with no mode is below every target.
+// A pairing with no mode is below every target.
 fn Pairing.is_below(self, target: Mode) -> Bool {
   claim result
     == not (@result is :agreed(signal)
@@ -35,7 +35,7 @@ fn Pairing.is_below(self, target: Mode) -> Bool {
         or signal.mode.refresh_hz >= target.refresh_hz))
 
   :agreed(signal) = @result else return true
-  (signal.mode.area(), signal.mode.refresh_hz.units) < (target.area(), target.refresh_hz.units)
+  signal.is_below(target)
 }
 
 // A place in the list of all pairings, which is in order of source and then of monitor.

@@ -57,12 +57,7 @@ fn list(
   paging: owned.Wanted<1_000>,
 ) -> Page<Pairing> {
   page = paging.page()
-  target: Mode? = if wanted.below is some(text) {
-    error.check_field("below", read_target(text), "must be like 3840x2160 or 3840x2160@60")
-  } else {
-    none
-  }
-
+  target = check_target(wanted.below)
   after = if page.after is some(text) {
     error.check_field("after", read_position(text), "must be a page's next")
   } else {
@@ -75,6 +70,11 @@ fn list(
   })
 
   Page { items: found.items, next: found.next.map(at => write_position(at)) }
+}
+
+pub fn check_target(below: Str?) -> Mode? {
+  text = try below
+  error.check_field("below", read_target(text), "must be like 3840x2160 or 3840x2160@60")
 }
 
 // Without a refresh it has the lowest, so that only the area counts.

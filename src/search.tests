@@ -218,6 +218,27 @@ test "one technician's slow searches don't hold up anyone else" {
   })
 }
 
+test "a list of feeds waits for its turn with the other lists, but one feed doesn't" {
+  with_server(() => {
+    installer = set_up_venue()
+    _ = installer.post("/feeds", main.feed_body("Hall", 1, [(3, none)]))
+    ann = main.add_technician(installer, "ann")
+    _ = main.save_search(ann, "slow", "")
+    tasks.all(
+      () => hold_up_saved_searches(25s),
+      () => {
+        _ = tasks.sleep(1s)
+        expect tasks.map_index(3, _ => ann.get("/devices?search=slow").status()) == [200, 200, 200]
+      },
+      () => {
+        _ = tasks.sleep(2s)
+        expect ann.get("/feeds/1").status() == 200 and installer.get("/feeds").status() == 200
+        expect ann.get("/feeds").text_at("code") == "busy"
+      },
+    )
+  })
+}
+
 test "however many technicians are searching, a device can register, and those who wait get 429" {
   with_server(() => {
     installer = set_up_venue()
