@@ -1,7 +1,8 @@
 #!/usr/bin/env python3
 """Runs the built server with the largest venue that it allows: 2,000 sources and 2,000 monitors,
 each with 256 modes, which it tries without clocks and then with the longest that can be given. Some
-enroll and register over HTTP, all at once, and the rest are copies."""
+enroll and register over HTTP, all at once, and the rest are copies. It also has 2,000 feeds of 64
+monitors, which are made in the same two ways."""
 import json
 import os
 import subprocess
@@ -14,6 +15,8 @@ from concurrent.futures import ThreadPoolExecutor
 PASSWORD = "a password for this script"
 OVER_HTTP = 50
 EACH_KIND = 2000
+FEEDS = 2000
+MONITORS_PER_FEED = 64
 
 # Each mode is better than the last, which is the most work for the negotiation.
 MODES = [{"width": 1000 + 8 * i, "height": 1000, "refresh_hz": 59.94} for i in range(256)]
@@ -71,6 +74,54 @@ def fill_venue(token):
     return keys
 
 
+def fill_feeds(token):
+    """Feed n has the nth source, and the nth run of 64 monitors, so a page reaches every monitor."""
+    def new_feed(n):
+        monitors = [{"monitor_id": OVER_HTTP + 1 + (n + i) % OVER_HTTP} for i in range(OVER_HTTP)]
+        return {"name": f"feed {n}", "source_id": 1, "monitors": monitors}
+
+    with ThreadPoolExecutor(8) as pool:
+        list(pool.map(lambda n: call("POST", "/feeds", token, new_feed(n)), range(OVER_HTTP)))
+
+    copies = f"""
+        insert into feed (name, source_id) select n, 1 from generate_series({OVER_HTTP}, {FEEDS - 1}) n;
+        create temporary table numbered as
+        select id, kind, row_number() over (partition by kind order by id) - 1 as n from device
+        union all select id, 'feed', row_number() over (order by id) - 1 from feed;
+        update feed set source_id = source.id from numbered own join numbered source using (n)
+        where own.kind = 'feed' and own.id = feed.id and source.kind = 'source';
+        delete from feed_monitor;
+        insert into feed_monitor
+        select own.id, place, monitor.id
+        from numbered own, generate_series(0, {MONITORS_PER_FEED - 1}) place, numbered monitor
+        where own.kind = 'feed' and monitor.kind = 'monitor'
+          and monitor.n = (own.n * {MONITORS_PER_FEED} + place) % {EACH_KIND};
+        analyze feed, feed_monitor"""
+    subprocess.run(["psql", os.environ["DATABASE_URL"], "-qc", copies], check=True)
+
+
+def check_feeds(token, slow_monitor_id):
+    """One monitor can't carry the best mode, and every other device can."""
+    first = timed_get(token, "/feeds")["items"]
+    assert [len(feed["monitors"]) for feed in first] == [MONITORS_PER_FEED] * 100
+    held_back = []
+    for feed in first:
+        slow = [each["monitor_id"] for each in feed["monitors"] if each["alone"].get("mode") != MODES[-1]]
+        assert slow in ([], [slow_monitor_id])
+        assert (feed["result"].get("mode") == MODES[-1]) == (slow == [])
+        if slow:
+            held_back.append(feed)
+
+    page = timed_get(token, "/feeds", below="3040x1000")
+    assert len(page["items"]) == 16 and page["items"][:4] == held_back and "next" in page
+
+    feed = timed_get(token, f"/feeds/{held_back[0]['id']}")
+    assert feed == held_back[0]
+    monitors = [{"monitor_id": each["monitor_id"]} for each in feed["monitors"]]
+    call("PUT", f"/feeds/{feed['id']}", token, {"name": feed["name"], "source_id": 1, "monitors": monitors})
+    assert call("GET", f"/feeds/{feed['id']}", token) == {**feed, "source_id": 1}
+
+
 def check(token, keys):
     assert len(timed_get(token, "/devices/1")["modes"]) == 256
     assert timed_get(token, f"/pairings/1/{OVER_HTTP + 1}")["result"]["mode"] == MODES[-1]
@@ -111,8 +162,11 @@ server = subprocess.Popen([os.environ["PROGRAM"]], env={**os.environ, **settings
 try:
     session = log_in_when_ready()
     device_keys = fill_venue(session)
+    fill_feeds(session)
     check(session, device_keys)
+    check_feeds(session, len(device_keys))
     check_with_clocks(session, device_keys)
+    check_feeds(session, len(device_keys))
 finally:
     server.terminate()
     server.wait()
