@@ -42,13 +42,16 @@ fn clock_near(edit rng: Rng, near: Mode, blanking: Blanking) -> Int {
   near.pixel_clock_khz(blanking) + pick(edit rng, [-1_000, 0, 0, 1_000])
 }
 
+// It just allows some mode, or just doesn't.
+pub fn tight_ceiling(edit rng: Rng) -> Int {
+  clock_near(edit rng, pick(edit rng, modes), pick(edit rng, Blanking.all)) - rng.below(2)
+}
+
 fn register(edit rng: Rng, installer: TestClient, device: main.TestDevice) -> Offer {
   offered = List.filled_by(pick(edit rng, [0, 1, 3, 6, 12, 12]), _ => pick(edit rng, modes))
   accepts_reduced = rng.chance(0.6)
 
-  // The ceiling just allows some mode, or just doesn't.
-  ceiling = clock_near(edit rng, pick(edit rng, modes), pick(edit rng, Blanking.all)) - rng.below(2)
-
+  ceiling = tight_ceiling(edit rng)
   share_given = pick(edit rng, [0.0, 0.0, 0.3, 0.8])
   var texts = List<Text>(), clocks = List<GivenClock>()
   for listed in offered {

@@ -1,9 +1,13 @@
 import json
+import random { Rng }
+import sim
 import sql
 import tasks
 import server/scenarios { Reply, TestClient, kill, start }
-import ./drawn
+import ./drawn { Device }
 import ./main { TestDevice, add_device, feed_body, register, with_server }
+import ./pairings { Choice }
+import ./timing { Blanking }
 
 with scenarios
 
@@ -413,5 +417,111 @@ test "of three feeds added at once, only one gets the last place" {
     expect installer.put("/feeds/1", plain_feed("Side", [wall_id])).status() == 204
     expect installer.delete("/feeds/2").status() == 204
     expect installer.post("/feeds", plain_feed("Bar", [wall_id])).status() == 201
+  })
+}
+
+// ## Against a plain answer
+// It's written from the ticket, and shares only the calculated clock with the server.
+
+data DrawnFeed { source: Device, splitter: Int?, outputs: List<(Device, Int?)> }
+
+fn draw_feed(edit rng: Rng, sources: [Device], monitors: [Device]) -> DrawnFeed {
+  outputs = rng.sample(monitors, min(monitors.size, drawn.pick(edit rng, [1, 2, 2, 2, 3, 5])))
+    .map(monitor => (monitor, draw_ceiling(edit rng)))
+  DrawnFeed { source: drawn.pick(edit rng, sources), splitter: draw_ceiling(edit rng), outputs }
+}
+
+fn draw_ceiling(edit rng: Rng) -> Int? {
+  if rng.chance(0.3) { drawn.tight_ceiling(edit rng) } else { none }
+}
+
+data PlainResult { choice: Choice?, body: Text }
+
+fn DrawnFeed.plain_result(self) -> PlainResult {
+  named = [@source] + @outputs.map(output => output.0)
+  waiting = named.filter(device => device.offer is none).map(device => device.id).sorted()
+  if not waiting.is_empty() {
+    body = json.object().put("outcome", "not_registered").put("device_ids", waiting).finish()
+    return PlainResult { choice: none, body }
+  }
+
+  offers = named.filter_map(device => device.offer)
+  (source, monitors) = (offers[0], offers[1..])
+  before_split = [source.ceiling] + [@splitter].filter_map(khz => khz)
+  after_split = monitors.map(offer => offer.ceiling) + @outputs.filter_map(output => output.1)
+  common = drawn.modes.filter(mode => offers.all(offer => offer.modes.has(mode)))
+
+  var usable = List<Choice>()
+  for mode in common {
+    for blanking in Blanking.all {
+      if blanking == :reduced and offers.any(offer => not offer.accepts_reduced) { continue }
+      clocks =
+        monitors.map(monitor => pairings.plain_clock(source, monitor, mode, blanking)).sorted()
+      clock = clocks[clocks.size - 1]
+      if (before_split + after_split).all(ceiling => clock <= ceiling) {
+        usable.push(Choice { mode, blanking, clock })
+      }
+    }
+  }
+
+  choice = pairings.best_of(usable)
+  (source_khz, monitor_khz) = (before_split.sorted()[0], after_split.sorted()[0])
+  PlainResult {
+    choice,
+    body: pairings.write_result(choice, common.size > 0, source_khz, monitor_khz),
+  }
+}
+
+fn DrawnFeed.check_shown(self, shown: Reply) {
+  expect shown.int_at("source_id") == @source.id
+  expect shown.json_at("max_pixel_clock_khz") == json.encode(@splitter)
+  expect shown.json_at("result") == @plain_result().body
+  expect shown.int_at("monitors.size") == @outputs.size
+  for i, output in @outputs {
+    expect shown.int_at("monitors.{i}.monitor_id") == output.0.id
+    expect shown.json_at("monitors.{i}.max_pixel_clock_khz") == json.encode(output.1)
+    expect shown.json_at("monitors.{i}.alone")
+      == DrawnFeed { ..self, outputs: [output] }.plain_result().body
+  }
+}
+
+test "in a drawn venue, each feed and each list of them is the plain answer" (seed: sim.Seed) {
+  set_time_limit(2m)
+  with_server(() => {
+    var rng = random.new(seed)
+    installer = main.log_in("installer")
+    venue = drawn.venue(edit rng, installer)
+    sources = venue.filter(device => device.kind == "source")
+    monitors = venue.filter(device => device.kind == "monitor")
+    if sources.is_empty() or monitors.is_empty() { return }
+
+    // Later ones replace the first, so that rows aren't stored in order of id.
+    var latest = Map<Int, PlainResult>()
+    for i in 0..16 {
+      planned = draw_feed(edit rng, sources, monitors)
+      outputs = planned.outputs.map(((monitor, cable)) => (monitor.id, cable))
+      body = feed_body("Feed {i}", planned.source.id, outputs, planned.splitter)
+      id = i % 12 + 1
+      reply = if i < 12 {
+        installer.post("/feeds", body)
+      } else {
+        installer.put("/feeds/{id}", body)
+      }
+
+      expect reply.status() == if i < 12 { 201 } else { 204 }
+      shown = installer.get("/feeds/{id}")
+      planned.check_shown(shown)
+      latest[id] = PlainResult { choice: planned.plain_result().choice, body: shown.body }
+    }
+
+    expect drawn.all_items(installer, "/feeds?below=", 5) == latest.map((_, plain) => plain.body)
+    for _ in 0..3 {
+      (target, counts_refresh) = (drawn.pick(edit rng, drawn.modes), rng.chance(0.7))
+      below = if counts_refresh { drawn.written(target) } else { "{target.width}x{target.height}" }
+      expected =
+        latest.values().filter(plain => pairings.falls_short(plain.choice, target, counts_refresh))
+      expect drawn.all_items(installer, "/feeds?below={below}", drawn.pick(edit rng, [2, 3, 100]))
+        == expected.map(plain => plain.body)
+    }
   })
 }

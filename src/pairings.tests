@@ -253,9 +253,9 @@ expect max_pairings_per_request / devices.max_of_each_kind >= pairing.min_room
 // ## Against a plain answer
 // It's written from the spec, and shares only the calculated clock with the server.
 
-data Choice { mode: Mode, blanking: Blanking, clock: Int }
+pub data Choice { mode: Mode, blanking: Blanking, clock: Int }
 
-fn plain_clock(source: Offer, monitor: Offer, mode: Mode, blanking: Blanking) -> Int {
+pub fn plain_clock(source: Offer, monitor: Offer, mode: Mode, blanking: Blanking) -> Int {
   given =
     (source.clocks + monitor.clocks).filter(each => each.mode == mode and each.blanking == blanking)
   given.map(each => each.khz).max() else mode.pixel_clock_khz(blanking)
@@ -273,6 +273,10 @@ fn plain_choice(source: Offer, monitor: Offer) -> Choice? {
     }
   }
 
+  best_of(usable)
+}
+
+pub fn best_of(take usable: List<Choice>) -> Choice? {
   usable.sort_by(choice => choice.mode.width)
   usable.sort_by(choice => choice.blanking == :reduced)
   usable.sort_by(choice => choice.mode.refresh_hz.units)
@@ -281,15 +285,18 @@ fn plain_choice(source: Offer, monitor: Offer) -> Choice? {
 }
 
 fn plain_result(source: Offer, monitor: Offer) -> Text {
-  choice = plain_choice(source, monitor) else {
-    is_any_common = source.modes.any(mode => monitor.modes.has(mode))
-    return json.object()
+  is_any_common = source.modes.any(mode => monitor.modes.has(mode))
+  write_result(plain_choice(source, monitor), is_any_common, source.ceiling, monitor.ceiling)
+}
+
+pub fn write_result(best: Choice?, is_any_common: Bool, source_khz: Int, monitor_khz: Int) -> Text {
+  choice = best
+    else return json.object()
       .put("outcome", "no_mode")
       .put("reason", if is_any_common { "over_ceiling" } else { "nothing_in_common" })
-      .put("source_max_pixel_clock_khz", source.ceiling)
-      .put("monitor_max_pixel_clock_khz", monitor.ceiling)
+      .put("source_max_pixel_clock_khz", source_khz)
+      .put("monitor_max_pixel_clock_khz", monitor_khz)
       .finish()
-  }
 
   json.object()
     .put("outcome", "agreed")
@@ -329,7 +336,7 @@ fn plain_label(device: drawn.Device) -> Text {
   json.object().put("id", device.id).put("name", device.name).finish()
 }
 
-fn falls_short(choice: Choice?, target: Mode, counts_refresh: Bool) -> Bool {
+pub fn falls_short(choice: Choice?, target: Mode, counts_refresh: Bool) -> Bool {
   got = choice?.mode else return true
   spare_pixels = got.width * got.height - target.width * target.height
   spare_pixels < 0 or (spare_pixels == 0 and counts_refresh and got.refresh_hz < target.refresh_hz)
