@@ -55,6 +55,10 @@ test "a database from before given clocks keeps its devices, keys and answers" {
 
       expect main.register(foyer, ["1280x720@60"], 100_000, true).status() == 204
       expect installer.get("/pairings/1/2").int_at("result.pixel_clock_khz") == 64_000
+
+      // It's from before feeds too.
+      hall = installer.post("/feeds", main.feed_body("Hall", 1, [(2, none)]))
+      expect hall.json_at("result") == installer.get("/pairings/1/2").json_at("result")
     },
   )
 }

@@ -420,6 +420,94 @@ test "of three feeds added at once, only one gets the last place" {
   })
 }
 
+// ## Races
+// Each seed runs the tasks in another order.
+
+test "a device is put in a feed or is removed, and never both" (_seed: sim.Seed) {
+  (is_new, device_id) = (each(true, false), each(stage_id, wall_id))
+  with_server(() => {
+    installer = set_up().installer
+    laptop_id = main.enroll(installer, "Laptop", "source").int_at("id")
+    _ = add_feed(installer, feed_body("Side", laptop_id, [(lectern_id, none)]))
+    body = plain_feed("Hall", [projector_id, wall_id])
+    replies = simulate(only: [], () => tasks.map_index(2, i => {
+      if i == 0 { return installer.delete("/devices/{device_id}") }
+      if is_new { installer.post("/feeds", body) } else { installer.put("/feeds/1", body) }
+    }))
+
+    (removal, saving) = (replies[0], replies[1])
+    is_saved = main.listed(installer.get("/feeds"), "name").has("Hall")
+    expect installer.get("/devices/{device_id}").status() == if is_saved { 200 } else { 404 }
+    if is_saved {
+      expect saving.status() == if is_new { 201 } else { 204 }
+      expect removal.text_at("code") == "in_feed" and removal.contains("Hall")
+    } else {
+      expect removal.status() == 204 and saving.status() == 400
+      expect saving.text_at("field")
+        == if device_id == stage_id { "source_id" } else { "monitors[1].monitor_id" }
+    }
+  })
+}
+
+test "of three feeds given one name at once, only one gets it" (_seed: sim.Seed) {
+  with_server(() => {
+    installer = set_up().installer
+    for name in ["A", "B"] { _ = add_feed(installer, plain_feed(name, [wall_id])) }
+    body = plain_feed("Hall", [wall_id])
+    replies = simulate(only: [], () => tasks.map_index(3, i => {
+      if i == 0 { installer.post("/feeds", body) } else { installer.put("/feeds/{i}", body) }
+    }))
+
+    expect replies.count(reply => reply.status() is 201 | 204) == 1
+    expect replies.count(reply => reply.contains("name_taken")) == 2
+    expect main.listed(installer.get("/feeds"), "name").count(name => name == "Hall") == 1
+  })
+}
+
+// Each part of a feed shows its version, so a mix of two feeds is like no feed at all.
+fn versioned(version: Int) -> Text {
+  outputs: List<(Int, Int?)> = List.filled_by(version % 3 + 1, i => (wall_id + i, version))
+  feed_body("Hall {version}", stage_id, outputs, version)
+}
+
+fn version_shown(shown: Reply, at: Str = "") -> Int {
+  version = shown.int_at("{at}max_pixel_clock_khz")
+  expect shown.text_at("{at}name") == "Hall {version}"
+  expect shown.int_at("{at}monitors.size") == version % 3 + 1
+  for i in 0..version % 3 + 1 {
+    expect shown.int_at("{at}monitors.{i}.max_pixel_clock_khz") == version
+  }
+
+  expect summary(shown, "{at}result") == "over_ceiling {version} {version}"
+  version
+}
+
+test "while a feed is replaced by several at once, nobody sees a mix of two" (_seed: sim.Seed) {
+  with_server(() => {
+    installer = set_up().installer
+    _ = add_feed(installer, versioned(1))
+    simulate(only: [], () => {
+      _ = tasks.map_index(4, i => {
+        expect installer.put("/feeds/1", versioned(i + 2)).status() == 204
+        expect version_shown(installer.get("/feeds/1")) > 1
+        expect version_shown(installer.get("/feeds"), "items.0.") > 1
+        0
+      })
+    })
+  })
+}
+
+test "whatever fails, a feed is all of the old one or all of the new" {
+  set_time_limit(2m)
+  with_server(() => {
+    installer = set_up().installer
+    _ = add_feed(installer, versioned(1))
+    reply = simulate(() => installer.put("/feeds/1", versioned(2)))
+    version = version_shown(installer.get("/feeds/1"))
+    expect version == 2 or (version == 1 and reply.end is not :status(204))
+  })
+}
+
 // ## Against a plain answer
 // It's written from the ticket, and shares only the calculated clock with the server.
 

@@ -57,7 +57,7 @@ test "a key is refused by every other route, and changes nothing there" {
     open_to_devices: [Str] = ["PUT /capabilities", "POST /login", "GET /healthz"]
     routes = scenarios.served_routes()
       .filter(((method, pattern)) => not open_to_devices.has("{method} {pattern}"))
-    expect routes.size >= 16
+    expect routes.size >= 21
     for (method, pattern) in routes {
       for path in scenarios.fill_in_path(pattern, ["1", "3", ann_id]) {
         expect extra.client.call(method, path, "").status() == 401
