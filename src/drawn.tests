@@ -76,9 +76,9 @@ fn register(edit rng: Rng, installer: TestClient, device: main.TestDevice) -> Of
 
 // Sets one up through the routes, and returns its devices in order of id. Some never register, some
 // register twice, and some are removed.
-pub fn venue(edit rng: Rng, installer: TestClient) -> List<Device> {
+pub fn venue(edit rng: Rng, installer: TestClient, min_size: Int = 1) -> List<Device> {
   var devices = List<Device>()
-  for i in 0..rng.between(1, 14) {
+  for i in 0..rng.between(min_size, 14) {
     (name, kind) = ("{pick(edit rng, names)} {i}", pick(edit rng, ["source", "monitor"]))
     added = main.add_device(installer, name, kind)
     var device = Device { id: added.id, name, kind }

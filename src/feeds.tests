@@ -514,9 +514,20 @@ test "whatever fails, a feed is all of the old one or all of the new" {
 data DrawnFeed { source: Device, splitter: Int?, outputs: List<(Device, Int?)> }
 
 fn draw_feed(edit rng: Rng, sources: [Device], monitors: [Device]) -> DrawnFeed {
-  outputs = rng.sample(monitors, min(monitors.size, drawn.pick(edit rng, [1, 2, 2, 2, 3, 5])))
+  source = drawn.pick(edit rng, sources)
+  choices = favoring_shared_mode(edit rng, source, monitors)
+  outputs = rng.sample(choices, min(choices.size, drawn.pick(edit rng, [1, 2, 2, 3, 3, 5])))
     .map(monitor => (monitor, draw_ceiling(edit rng)))
-  DrawnFeed { source: drawn.pick(edit rng, sources), splitter: draw_ceiling(edit rng), outputs }
+  DrawnFeed { source, splitter: draw_ceiling(edit rng), outputs }
+}
+
+// Monitors that are drawn freely seldom share a mode, so their clocks would seldom be compared.
+fn favoring_shared_mode(edit rng: Rng, source: Device, monitors: [Device]) -> List<Device> {
+  offer = source.offer else return monitors
+  if offer.modes.is_empty() or rng.chance(0.2) { return monitors }
+  mode = drawn.pick(edit rng, offer.modes)
+  sharing = monitors.filter(monitor => monitor.offer is some(own) and own.modes.has(mode))
+  if sharing.is_empty() { monitors } else { sharing }
 }
 
 fn draw_ceiling(edit rng: Rng) -> Int? {
@@ -578,7 +589,7 @@ test "in a drawn venue, each feed and each list of them is the plain answer" (se
   with_server(() => {
     var rng = random.new(seed)
     installer = main.log_in("installer")
-    venue = drawn.venue(edit rng, installer)
+    venue = drawn.venue(edit rng, installer, min_size: 10)
     sources = venue.filter(device => device.kind == "source")
     monitors = venue.filter(device => device.kind == "monitor")
     if sources.is_empty() or monitors.is_empty() { return }
