@@ -1,8 +1,9 @@
 // Chooses the one signal that a source sends to several monitors, through a splitter or a matrix.
 must not panic
 
-import ./negotiation { Capabilities, Kilohertz, Mismatch, Outcome, Signal }
-import ./offers { GivenClocks }
+import ./negotiation {
+  Capabilities, Kilohertz, Mismatch, Outcome, Signal, beats, can_use, pair_clock,
+}
 import ./timing { Blanking, Mode }
 
 // A monitor and its cable. Sets are shared, since one device may be in thousands of feeds.
@@ -13,7 +14,91 @@ pub type Branches = List<Branch> where it.size >= 1
 // A source, its splitter's ceiling, and all that the splitter feeds.
 pub data Run { source: Frozen<Capabilities>, splitter_khz: Kilohertz? = none, branches: Branches }
 
+spec fn is_within(khz: Int, ceiling: Kilohertz?) -> Bool {
+  if ceiling is some(limit) { khz <= limit }
+}
+
+// Whether every device offers the mode and its blanking, and every ceiling on the way allows the
+// clock.
+spec fn carries(run: Run, mode: Mode, blanking: Blanking, khz: Int) -> Bool {
+  can_use(run.source, mode, blanking, khz)
+    and is_within(khz, run.splitter_khz)
+    and every branch in run.branches {
+      can_use(branch.monitor, mode, blanking, khz) and is_within(khz, branch.cable_khz)
+    }
+}
+
+// Whether the whole run carries each pair's clock, and so the highest of them.
+spec fn fits(run: Run, mode: Mode, blanking: Blanking) -> Bool {
+  every branch in run.branches {
+    carries(run, mode, blanking, pair_clock(run.source, branch.monitor, mode, blanking))
+  }
+}
+
+spec fn is_common(run: Run, mode: Mode) -> Bool {
+  run.source.offers.clocks.has(mode)
+    and every branch in run.branches { branch.monitor.offers.clocks.has(mode) }
+}
+
+spec fn is_highest_clock(
+  khz: Int,
+  source: Capabilities,
+  branches: [Branch],
+  mode: Mode,
+  blanking: Blanking,
+) -> Bool {
+  (every branch in branches { pair_clock(source, branch.monitor, mode, blanking) <= khz })
+    and any branch in branches { pair_clock(source, branch.monitor, mode, blanking) == khz }
+}
+
+spec fn is_lower_of(khz: Int, own: Int, ceiling: Kilohertz?) -> Bool {
+  khz <= own and is_within(khz, ceiling) and (khz == own or ceiling is some(limit) and khz == limit)
+}
+
+spec fn is_lowest_after_split(khz: Int, branches: [Branch]) -> Bool {
+  (every branch in branches {
+    khz <= branch.monitor.max_pixel_clock_khz and is_within(khz, branch.cable_khz)
+  })
+    and any branch in branches {
+      is_lower_of(khz, branch.monitor.max_pixel_clock_khz, branch.cable_khz)
+    }
+}
+
 pub fn negotiate(run: Run) -> Outcome {
+  claim if result is :agreed(chosen) {
+    carries(run, chosen.mode, chosen.blanking, chosen.pixel_clock_khz)
+      and is_highest_clock(
+        chosen.pixel_clock_khz, run.source, run.branches, chosen.mode, chosen.blanking,
+      )
+  }
+
+  // If anything would work, there's an answer, and nothing that would work is better.
+  claim every mode, _ in run.source.offers.clocks {
+    every blanking: Blanking {
+      if fits(run, mode, blanking) {
+        result is :agreed(chosen) and not beats(mode, blanking, chosen)
+      }
+    }
+  }
+
+  claim if result is :no_mode(mismatch) {
+    is_lower_of(
+      mismatch.source_max_pixel_clock_khz, run.source.max_pixel_clock_khz, run.splitter_khz,
+    )
+      and is_lowest_after_split(mismatch.monitor_max_pixel_clock_khz, run.branches)
+      and (mismatch.reason == :over_ceiling)
+        == any mode, _ in run.source.offers.clocks { is_common(run, mode) }
+  }
+
+  // However the clock is worked out, no cable or screen is sent more pixels than it can carry.
+  claim if result is :agreed(chosen) {
+    pixel_rate = chosen.mode.width * chosen.mode.height * chosen.mode.refresh_hz.units
+    every branch in run.branches {
+      pixel_rate <= 1_000_000 * branch.monitor.max_pixel_clock_khz
+        and if branch.cable_khz is some(cable) { pixel_rate <= 1_000_000 * cable }
+    }
+  }
+
   source_ceiling = lowered(run.source.max_pixel_clock_khz, run.splitter_khz)
   monitor_ceiling = lowest_ceiling(run.branches)
   ceiling = min(source_ceiling, monitor_ceiling)
@@ -21,8 +106,16 @@ pub fn negotiate(run: Run) -> Outcome {
     and run.branches.all(branch => branch.monitor.accepts_reduced_blanking)
 
   var best: Signal? = none
-  for mode, given in run.source.offers.clocks {
-    signal = fit(run.branches, mode, given, may_reduce, ceiling) else continue
+  for mode, _ in run.source.offers.clocks {
+    invariant every done, _ in run.source.offers.clocks {
+      every blanking: Blanking {
+        if not _rest.has(done) and fits(run, done, blanking) {
+          best is some(leader) and not beats(done, blanking, leader)
+        }
+      }
+    }
+
+    signal = fit(run, mode, may_reduce, ceiling) else continue
     if best is some(leader) and not signal.outranks(leader) { continue }
     best = signal
   }
@@ -41,46 +134,55 @@ pub fn negotiate(run: Run) -> Outcome {
 
 fn lowered(ceiling: Kilohertz, limit: Kilohertz?) -> Kilohertz { min(ceiling, limit else ceiling) }
 
-fn lowest_ceiling(branches: [Branch]) -> Kilohertz {
+fn lowest_ceiling(branches: Branches) -> Kilohertz {
+  claim is_lowest_after_split(result, branches)
+
   var lowest: Kilohertz = Int.max_value()
-  for branch in branches {
+  for at, branch in branches {
+    invariant if at == 0 {
+      lowest == Int.max_value()
+    } else {
+      is_lowest_after_split(lowest, branches[..at])
+    }
+
     lowest = min(lowest, lowered(branch.monitor.max_pixel_clock_khz, branch.cable_khz))
   }
 
   lowest
 }
 
-// Returns the mode with the most preferred blanking that fits. `given` is the source's clocks for
-// it.
-fn fit(
-  branches: [Branch],
-  mode: Mode,
-  given: GivenClocks,
-  may_reduce: Bool,
-  ceiling: Kilohertz,
-) -> Signal? {
-  if may_reduce and fit_blanking(branches, mode, given, :reduced, ceiling) is some(signal) {
-    return signal
-  }
-
-  fit_blanking(branches, mode, given, :standard, ceiling)
+// Returns the mode with the most preferred blanking that fits.
+fn fit(run: Run, mode: Mode, may_reduce: Bool, ceiling: Kilohertz) -> Signal? {
+  if may_reduce and fit_blanking(run, mode, :reduced, ceiling) is some(signal) { return signal }
+  fit_blanking(run, mode, :standard, ceiling)
 }
 
-// Each pair's clock is found by itself. Merging all of the given clocks first would let one
-// monitor's stand in for the calculated clock of another that gives none.
-fn fit_blanking(
-  branches: [Branch],
-  mode: Mode,
-  given: GivenClocks,
-  blanking: Blanking,
-  ceiling: Kilohertz,
-) -> Signal? {
-  calculated = mode.pixel_clock_khz(blanking)
-  var highest = 0
-  for branch in branches {
-    monitor_clocks = try branch.monitor.offers.clocks.get(mode)
-    highest = max(highest, given.merge(monitor_clocks).khz(blanking) else calculated)
+fn fit_blanking(run: Run, mode: Mode, blanking: Blanking, ceiling: Kilohertz) -> Signal? {
+  pixel_clock_khz = try highest_clock(run, mode, blanking)
+  if pixel_clock_khz <= ceiling { Signal { mode, blanking, pixel_clock_khz } } else { none }
+}
+
+// Returns none unless every device offers the mode. Each pair's clock is found by itself. Merging
+// all of the given clocks first would let one monitor's stand in for another's calculated clock.
+fn highest_clock(run: Run, mode: Mode, blanking: Blanking) -> Int? {
+  claim (result is not none) == is_common(run, mode)
+  claim if result is some(khz) {
+    is_highest_clock(khz, run.source, run.branches, mode, blanking)
   }
 
-  if highest <= ceiling { Signal { mode, blanking, pixel_clock_khz: highest } } else { none }
+  source_clocks = try run.source.offers.clocks.get(mode)
+  calculated = mode.pixel_clock_khz(blanking)
+  var highest = 0
+  for at, branch in run.branches {
+    invariant if at == 0 {
+      highest == 0
+    } else {
+      is_highest_clock(highest, run.source, run.branches[..at], mode, blanking)
+    }
+
+    monitor_clocks = try branch.monitor.offers.clocks.get(mode)
+    highest = max(highest, source_clocks.merge(monitor_clocks).khz(blanking) else calculated)
+  }
+
+  highest
 }
