@@ -50,6 +50,12 @@ pub data Feed {
 pub Feed is Json { writes_null = true }
 
 pub fn Plan.show(self, sets: Sets) -> Feed {
+  claim result.id == @id and result.result == @outcome(@monitors, sets)
+  claim result.monitors.size == @monitors.size and every i, output in @monitors {
+    result.monitors[i].monitor_id == output.monitor_id
+      and result.monitors[i].alone == @outcome([output], sets)
+  }
+
   Feed {
     id: @id,
     name: @name,
@@ -64,8 +70,24 @@ pub fn Plan.show(self, sets: Sets) -> Feed {
   }
 }
 
+spec fn is_missing(id: Int, source_id: Int, outputs: [Output], sets: Sets) -> Bool {
+  not sets.has(id) and (id == source_id or any output in outputs { output.monitor_id == id })
+}
+
 // The result if the feed's source and splitter had just these outputs.
 fn Plan.outcome(self, outputs: Outputs, sets: Sets) -> Outcome {
+  claim match result {
+    :agreed(signal) =>
+      @run(outputs, sets) is some(run) and splitter.negotiate(run) == :agreed(signal)
+    :no_mode(mismatch) =>
+      @run(outputs, sets) is some(run) and splitter.negotiate(run) == :no_mode(mismatch)
+    :not_registered(waiting) => waiting.device_ids.size > 0
+      and waiting.device_ids.is_sorted()
+      and every id: Int {
+        waiting.device_ids.has(id) == is_missing(id, @source_id, outputs, sets)
+      }
+  }
+
   run = @run(outputs, sets) else {
     ids = [@source_id] + outputs.map(output => output.monitor_id)
     return :not_registered(Unregistered { device_ids: ids.filter(id => not sets.has(id)).sorted() })
@@ -79,6 +101,22 @@ fn Plan.outcome(self, outputs: Outputs, sets: Sets) -> Outcome {
 
 // Returns none if any of the devices hasn't registered.
 fn Plan.run(self, outputs: Outputs, sets: Sets) -> Run? {
+  claim (result is not none)
+    == (sets.has(@source_id) and every output in outputs { sets.has(output.monitor_id) })
+
+  // Each device has its own set, and each cable its own ceiling.
+  claim if result is some(run) {
+    sets.get(@source_id) is some(source)
+      and identical(run.source, source)
+      and run.splitter_khz == @max_pixel_clock_khz
+      and run.branches.size == outputs.size
+      and every i, output in outputs {
+        sets.get(output.monitor_id) is some(monitor)
+          and identical(run.branches[i].monitor, monitor)
+          and run.branches[i].cable_khz == output.max_pixel_clock_khz
+      }
+  }
+
   var branches = List<Branch>()
   for output in outputs {
     monitor = try sets.get(output.monitor_id)
@@ -92,6 +130,12 @@ fn Plan.run(self, outputs: Outputs, sets: Sets) -> Run? {
 
 // A feed with no mode, or with a device that hasn't registered, is below every target.
 fn Outcome.is_below(self, target: Mode) -> Bool {
+  claim result
+    == not (self is :agreed(signal)
+      and signal.mode.width * signal.mode.height >= target.width * target.height
+      and (signal.mode.width * signal.mode.height > target.width * target.height
+        or signal.mode.refresh_hz >= target.refresh_hz))
+
   :agreed(signal) = self else return true
   signal.is_below(target)
 }
@@ -99,10 +143,51 @@ fn Outcome.is_below(self, target: Mode) -> Bool {
 // `next` is the id of the last feed that was looked at, or none if there are no more.
 pub data Page { items: List<Feed>, next: Int? }
 
+spec fn ids_rise(plans: [Plan]) -> Bool {
+  every j in 0..plans.size {
+    every i in 0..j { plans[i].id < plans[j].id }
+  }
+}
+
+spec fn is_wanted(result: Outcome, target: Mode?) -> Bool {
+  if target is some(mode) { result.is_below(mode) }
+}
+
 // Looks at up to `room` of the plans, for the first `limit` that are below the target if there is
 // one.
 pub fn page(plans: [Plan], sets: Sets, target: Mode?, room: Size, limit: Size) -> Page {
   require room >= 1, limit >= 1
+  claim result.items.size <= limit
+
+  // It has just the wanted feeds up to `next`, in order and once each.
+  claim every listed in result.items {
+    is_wanted(listed.result, target) and any plan in plans { listed == plan.show(sets) }
+  }
+
+  claim if ids_rise(plans) {
+    (every j in 0..result.items.size {
+      every i in 0..j { result.items[i].id < result.items[j].id }
+    })
+      and (every listed in result.items {
+        if result.next is some(last) { listed.id <= last }
+      })
+      and every plan in plans {
+        if is_wanted(plan.outcome(plan.monitors, sets), target)
+            and (if result.next is some(last) { plan.id <= last }) {
+          any listed in result.items { listed.id == plan.id }
+        }
+      }
+  }
+
+  // It only stops when it's full or out of room, and says so if any plan is past its room.
+  claim if result.next is some(last) {
+    (result.items.size == limit and last == result.items[limit - 1].id)
+      or (plans.size > room and last == plans[room - 1].id)
+  }
+
+  claim if plans.size > room {
+    any i in 0..room { result.next == plans[i].id }
+  }
 
   var items = List<Feed>()
   for i, plan in plans {

@@ -1,6 +1,8 @@
 // Chooses the one signal that a source sends to several monitors, through a splitter or a matrix.
 must not panic
 
+part splitter_proofs
+
 import ./negotiation {
   Capabilities, Kilohertz, Mismatch, Outcome, Signal, beats, can_use, pair_clock,
 }
