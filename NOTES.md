@@ -67,7 +67,8 @@ None.
   gets 400, which names the field, and a refusal changes nothing. Replacing a feed gets 204.
 - For each mode and blanking, a feed's clock is the highest that its source has with each monitor as a
   pair. So if neither the source nor one monitor gives a clock, the calculated figure counts too.
-- A repeat of `POST /feeds` under the same `idempotency-key` shows that feed as it is now.
+- A repeat of `POST /feeds` under the same `idempotency-key` shows that feed as it is now, or gets 409
+  `already_done` if it has been removed.
 - A search's name is sent in a path, where a slash is `%2F`. It can't have a control character, and
   neither it nor a part of it between slashes can be `.` or `..`.
 - A filter is checked when it's saved, and can then have up to 4,000 characters. A search may mention

@@ -1,5 +1,5 @@
 # Display Mode Negotiator
-An HTTP service on Postgres that says which display mode each source and monitor will agree on. Devices register what they can do, and it picks the best common mode by area, then refresh, then blanking, within both pixel-clock ceilings. [NOTES.md](NOTES.md) has the choices that the spec left open.
+An HTTP service on Postgres that says which display mode each source and monitor will agree on. Devices register what they can do, and it picks the best common mode by area, then refresh, then blanking, within both pixel-clock ceilings. It does the same for a source that feeds several monitors at once. [NOTES.md](NOTES.md) has the choices that the spec left open.
 
 ## Running it
 Build it with `stet build`, and give it an empty database in Postgres 14 or later. The installer's account is made the first time. `HOST`, `PORT` and `HOSTS` say where it listens and which names it answers to.
@@ -40,6 +40,19 @@ Unless a device gives a mode's clock, it's calculated from CTA-861 or VESA CVT, 
 
 Each has to be a whole number, and at least width × height × refresh ÷ 1,000. For each blanking, a pair's clock is the highest that either side gives, and is only calculated if neither gives one. That's the clock that's held against both ceilings and reported.
 
+## Feeds
+A splitter or a matrix sends all of its monitors one signal, whose mode may be one that none of their pairings has. Save such a run as a feed, and the reply has its mode:
+
+    curl -s $api/feeds -H "$me" --json '{"name":"Hall","source_id":1,"max_pixel_clock_khz":340000,
+      "monitors":[{"monitor_id":2,"max_pixel_clock_khz":165000}]}'
+
+The outer ceiling is the splitter's, and the one beside a monitor is its cable's. Each is a whole number from 1, and sets no limit if it's left out or null. A feed is shown with its `id`, what was saved, and a `result` in a pairing's form, from the sets as they are now:
+- The source and every monitor offer the mode, and reduced blanking is only used if they all accept it. Its clock is the highest that the source has with each monitor as a pair, and is within every device's ceiling, the splitter's and every cable's. The order of choice is a pairing's.
+- With no mode, `source_max_pixel_clock_khz` is the lower of the source's and the splitter's, and `monitor_max_pixel_clock_khz` is the lowest of the monitors' and the cables'. The `reason` is `nothing_in_common` if no mode is offered by all.
+- Until all of its devices have registered, it's `{"outcome":"not_registered","device_ids":[2,5]}`, with the ids of those that haven't.
+
+Each monitor also has `alone`, the result if it were the only one, with the same splitter and cable. That shows which screen to swap.
+
 ## Routes
 | Who | Route | What it does |
 |-|-|-|
@@ -48,15 +61,18 @@ Each has to be a whole number, and at least width × height × refresh ÷ 1,000.
 | A device | `PUT /capabilities` | Replaces its own set |
 | A technician or the installer | `GET /pairings/:source_id/:monitor_id` | The mode that they'll use |
 | | `GET /pairings` | Every pairing, or those `below` a target such as `3840x2160` or `3840x2160@60`. Narrow it with `source_filter`, `source_search`, `monitor_filter` and `monitor_search` |
+| | `GET /feeds/:id` | One feed, with its mode |
+| | `GET /feeds` | Every feed, or those `below` a target |
 | | `GET /devices` | Takes a `filter`, the name of a saved `search`, and a `sort` such as `-max_pixel_clock_khz,name` |
 | | `GET /devices/:id` | One device, with its modes and any clocks that it gave |
 | | `PUT /searches/:name` `{filter}`, `DELETE /searches/:name`, `GET /searches` | Their own saved searches |
 | | `POST /password` `{password, new_password}`, `POST /logout` | Their own account |
-| The installer | `POST /devices` `{name, kind}`, `DELETE /devices/:id` | Enrolls or removes a `source` or a `monitor` |
+| The installer | `POST /devices` `{name, kind}`, `DELETE /devices/:id` | Enrolls or removes a `source` or a `monitor`. One that's in a feed can't be removed |
+| | `POST /feeds` `{name, source_id, max_pixel_clock_khz, monitors}`, `PUT /feeds/:id`, `DELETE /feeds/:id` | Makes a feed, replaces all of it, or removes it |
 | | `POST /devices/:id/key` `{password}`, `DELETE /devices/:id/key` | Issues a key, which is shown once and ends the last, or revokes it |
 | | `POST /technicians` `{name, password}`, `DELETE /technicians/:id`, `GET /technicians` | The technicians' accounts |
 
-**Pages.** Lists of pairings, devices and searches take a `limit`, and return `items` and a `next` to send as `after`. Go on until there's no `next`, because a page of pairings may be short or empty before the end.
+**Pages.** Lists of pairings, feeds, devices and searches take a `limit`, and return `items` and a `next` to send as `after`. Go on until there's no `next`, because a page of pairings or feeds may be short or empty before the end.
 
 **Filters** compare `id`, `name`, `kind`, `max_pixel_clock_khz`, `accepts_reduced_blanking` and `registered_at`, by `=`, `!=`, `<`, `<=`, `>`, `>=`, `in` and `contains`, joined by `and`, `or` and `not`. `modes.any(width >= 3840 and height >= 2160 and refresh_hz >= 60)` asks for one mode that meets all three.
 
@@ -80,6 +96,19 @@ Proved for any target and page size, and any sources and monitors in order of id
 
 That last proof has a model in place of the queries. That they return the right devices is only tested, and that they return them in order is checked on every call.
 
+Proved for any source, splitter, monitors and cables (src/splitter.stet, src/splitter_proofs.stet):
+- A feed's mode and blanking are offered by all of its devices. Its clock is the highest of the pairs', and within every ceiling on the way.
+- No mode that fits is better, in a pairing's order of choice. There's no mode only if none fits, and the result then has the right reason, and the lowest ceiling on each side of the split.
+- No monitor or cable is sent more visible pixels a second than its ceiling.
+- Adding monitors or lowering any ceilings never gives a larger area, or the same area at a higher refresh, or a mode where there was none.
+- With one monitor and no splitter or cable ceiling, the result is exactly that pairing's.
+
+Proved for any feeds and sets that have been read (src/feed.stet):
+- A feed's result, and each monitor's `alone`, are worked out from the right sets and ceilings. Each is `not_registered` just when one of its devices has no set, and then names just those, in order.
+- Given feeds in order of id, a page has just those below the target up to its `next`, in order and once each. A page that has a `next` is full, or has covered all the feeds that a request has room for.
+
+Saving feeds, reading them and their sets back, and following `next` from page to page are only tested.
+
 Proved of every route (src/main.stet, src/registration.stet, src/device_keys.stet):
 - A set is only saved for the device that the caller's key belongs to, and that key is locked in the same transaction. A registration that succeeds makes one call to save all that it sent.
 - A key is only made after the caller's password is confirmed, for the device in the path, and in the transaction that revokes that device's earlier keys.
@@ -90,8 +119,9 @@ These say which calls are made, and can't see what the SQL or the server library
 Only tested:
 - The calculated clocks that the proofs rely on. They're compared with well-known CVT and CTA-861 figures, with CVT modes that Linux lists, and with CVT's formulas for both blankings, but not with real hardware or the standards' own text.
 - That the SQL replaces the right set, and all of it at once. Registrations race with reads, revocations and removals, and meet crashes and lost replies (src/registration.tests).
-- That a database from before given clocks keeps its devices, keys and answers (src/database.tests).
+- That no feed names a removed device, which the database's foreign keys also enforce, and that a feed is replaced all at once. Feeds race with removals and with each other, and meet crashes and lost replies (src/feeds.tests).
+- That a database from before given clocks and feeds keeps its devices, keys and answers (src/database.tests).
 - Who may call each route (src/access.tests), and that no reply to another technician depends on a saved search (src/saved_searches.tests). A device's key is tried on every other route that needs a caller (src/registration.tests).
-- Searches, sorts and their pages, and the pairings that the routes return. They're compared with plain answers on drawn venues of up to 14 devices, and the edges of a request's 100,000 pairings are tried on one venue of 1,400.
+- Searches, sorts and their pages, and the pairings and feeds that the routes return. They're compared with plain answers on drawn venues of up to 14 devices, and the edges of a request's 100,000 pairings are tried on one venue of 1,400, and those of its 500 feeds on one with 2,000 feeds.
 - That taking turns leaves room for other requests, and that a filter whose cost multiplies is refused (src/search.tests).
-- The largest venue, of 4,000 devices with 256 modes each, with and without given clocks, where a page of pairings takes one to four seconds (test/largest_venue.py).
+- The largest venue, of 4,000 devices with 256 modes each and 2,000 feeds of 64 monitors, with and without given clocks, where a page of pairings or feeds takes one to four seconds (test/largest_venue.py).
