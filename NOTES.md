@@ -1,7 +1,10 @@
 # Notes
 
 ## Open questions about the spec
-None.
+- What should an undo do if a device of the earlier patch has since been removed? The ticket doesn't
+  say. Putting the patch back would break rule 13, and putting back part of it would break rule 14. So
+  the undo is refused, with 409 `device_removed`. The other way is to refuse to remove such a device,
+  but that would change what `DELETE /devices/:id` does today.
 
 ## What must always hold
 1. The mode I'm told is one that both devices offer, and the pair's clock for it is within both ceilings.
@@ -21,6 +24,8 @@ None.
     higher refresh. With one monitor and no splitter or cable ceiling, it has exactly that pairing's
     result, once both have registered.
 13. No feed ever names a device that has been removed.
+14. An undo that succeeds gives back exactly what the feed had before its last replacement, all at once.
+15. An undo that's refused changes nothing, and no undo changes another feed.
 
 ## Other rules that a user would notice
 - Modes match by width, height and refresh alone, and exactly, so 59.94 Hz and 60 Hz are different.
@@ -69,6 +74,13 @@ None.
   pair. So if neither the source nor one monitor gives a clock, the calculated figure counts too.
 - A repeat of `POST /feeds` under the same `idempotency-key` shows that feed as it is now, or gets 409
   `already_done` if it has been removed.
+- A feed remembers one earlier patch, which goes when the feed is removed. An undo counts as a
+  replacement. One that's refused, or that saves just what the feed has, doesn't.
+- An earlier patch reserves neither its name nor its devices. An undo gets 409 `device_removed` if one
+  of them is gone, even if a new device has its name, and otherwise `name_taken` if the name is in use.
+- A feed that was last replaced by a build without undo gets 409 `nothing_to_undo`, even if that build
+  ran beside this one or after it.
+- A repeat of an undo under the same `idempotency-key` gets 204, and doesn't undo again.
 - A search's name is sent in a path, where a slash is `%2F`. It can't have a control character, and
   neither it nor a part of it between slashes can be `.` or `..`.
 - A filter is checked when it's saved, and can then have up to 4,000 characters. A search may mention
