@@ -90,6 +90,14 @@ pub fn feed_monitors_to_manage(_: Installer) -> sql.Writable<FeedMonitors, sql.E
 
 pub fn feed_monitors(_: Technician) -> sql.Rows<FeedMonitors> { FeedMonitors.rows().read_only() }
 
+pub type EarlierPatches {}
+
+EarlierPatches is tables.Shared { name = "earlier_patch" }
+
+pub fn earlier_patches(_: Installer) -> sql.Writable<EarlierPatches, sql.Everyone> {
+  EarlierPatches.rows()
+}
+
 pub type SavedSearches {}
 
 SavedSearches is tables.OfMember {

@@ -25,6 +25,7 @@ fn set_up_technician(name: Str) -> Customer {
   planned = main.enroll(installer, "{name}'s planned", "monitor").int_at("id")
   wider = main.feed_body("{name}'s hall", source.id, [(monitor.id, 165_000), (planned, none)])
   _ = installer.put("/feeds/{feed_id}", wider)
+  for _ in 0..2 { _ = installer.post("/feeds/{feed_id}/undo", "") }
   _ = technician.get("/feeds/{feed_id}")
   _ = technician.get("/feeds?below=3840x2160@60&after=0")
   Customer {
@@ -70,6 +71,7 @@ fn set_up_with_rules(name: Str) -> Customer {
     ([technician], "select * from device order by id"),
     ([technician], "select * from feed order by id"),
     ([technician], "select * from feed_monitor order by feed_id, place"),
+    ([technician], "select * from earlier_patch order by feed_id"),
   ]
   customer
 }

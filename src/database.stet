@@ -70,5 +70,21 @@ pub Migrations is db.Schema {
           unique (monitor_id, feed_id))
         """,
     ),
+    // It has no keys to `device`, so it doesn't keep a device from being removed. It hangs on its
+    // feed's first output, which every replacement deletes. So a build from before this step, which
+    // may run during a deploy or after a rollback, can't leave an outdated one behind.
+    db.step(
+      "create_earlier_patch",
+      """
+        create table earlier_patch (
+          feed_id bigint primary key,
+          name text not null,
+          source_id bigint not null,
+          max_pixel_clock_khz bigint check (max_pixel_clock_khz > 0),
+          monitors jsonb not null,
+          first_place bigint not null default 0 check (first_place = 0),
+          foreign key (feed_id, first_place) references feed_monitor on delete cascade)
+        """,
+    ),
   ]
 }

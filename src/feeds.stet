@@ -20,6 +20,7 @@ pub fn add_routes(edit router: http.Router<Text>) {
   router.change_then("POST /feeds", add, show_added)
   router.query("GET /feeds/:id", show)
   router.change("PUT /feeds/:id", replace_feed)
+  router.change("POST /feeds/:id/undo", undo)
   router.change("DELETE /feeds/:id", remove)
 
   // In a large venue, a page takes longer to work out than a request is usually allowed.
@@ -59,21 +60,35 @@ fn add(installer: Installer, edit tx: Tx, new: NewFeed) -> http.Noted<db.NoNote,
 fn replace_feed(installer: Installer, edit tx: Tx, id: Int, new: NewFeed) {
   // A new field won't compile until it's listed here.
   NewFeed { name, source_id, max_pixel_clock_khz, monitors } = new
-  feeds = access.feeds_to_manage(installer)
-  _ = error.found(tx.one<Int>("select id from {feeds} where id = {id} for update"))
+  current = lock(installer, edit tx, id)
   check_devices(installer, edit tx, new)
+  wanted = Plan { id, name, source_id, max_pixel_clock_khz, monitors }
+  if wanted != current { repatch(installer, edit tx, current, wanted) }
+}
+
+// Fails with 404 if there's no such feed.
+fn lock(installer: Installer, edit tx: Tx, id: Int) -> Plan {
+  _ = tx.one<Int>("select id from {access.feeds_to_manage(installer)} where id = {id} for update")
+  error.found(tx.find<Saved>(saved(http.caller_of_staff(installer)), id)).plan()
+}
+
+fn repatch(installer: Installer, edit tx: Tx, current: Plan, wanted: Plan) {
+  Plan { id, name, source_id, max_pixel_clock_khz, monitors } = wanted
   if find_named(installer, edit tx, name) is some(holder) and holder != id { fail name_taken() }
 
   tx.execute("""
-    update {feeds}
+    update {access.feeds_to_manage(installer)}
     set name = {name}, source_id = {source_id}, max_pixel_clock_khz = {max_pixel_clock_khz}
     where id = {id}
     """)
+
+  // Any earlier patch goes with the outputs.
   tx.execute("delete from {access.feed_monitors_to_manage(installer)} where feed_id = {id}")
   add_outputs(installer, edit tx, id, monitors)
+  remember(installer, edit tx, current)
 }
 
-// Its outputs go with it.
+// Its outputs and its earlier patch go with it.
 fn remove(installer: Installer, edit tx: Tx, id: Int) {
   tx.must_change("delete from {access.feeds_to_manage(installer)} where id = {id}")
 }
@@ -120,6 +135,32 @@ fn add_outputs(installer: Installer, edit tx: Tx, feed_id: Int, outputs: [Output
   })
 
   _ = tx.insert_all(access.feed_monitors_to_manage(installer), rows)
+}
+
+// ## Undoing
+
+fn undo(installer: Installer, edit tx: Tx, id: Int) {
+  current = lock(installer, edit tx, id)
+  earlier = find_earlier(installer, edit tx, id)
+    else fail error.conflict("the feed has no earlier patch", code: "nothing_to_undo")
+  repatch(installer, edit tx, current, earlier)
+}
+
+fn remember(installer: Installer, edit tx: Tx, plan: Plan) {
+  Plan { id, name, source_id, max_pixel_clock_khz, monitors } = plan
+  tx.execute("""
+    insert into {access.earlier_patches(installer)}
+      (feed_id, name, source_id, max_pixel_clock_khz, monitors)
+    values ({id}, {name}, {source_id}, {max_pixel_clock_khz}, {json.AsText(monitors)})
+    """)
+}
+
+fn find_earlier(installer: Installer, edit tx: Tx, id: Int) -> Plan? {
+  tx.one<Saved>("""
+    select feed_id as id, name, source_id, max_pixel_clock_khz, monitors
+    from {access.earlier_patches(installer)} where feed_id = {id}
+    """)
+    .map(earlier => earlier.plan())
 }
 
 // ## Keeping a feed's devices

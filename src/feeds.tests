@@ -52,7 +52,7 @@ pub fn add_feed(installer: TestClient, body: Str) -> Reply {
   added
 }
 
-fn summary(shown: Reply, at: Str = "result") -> Text {
+pub fn summary(shown: Reply, at: Str = "result") -> Text {
   match shown.text_at("{at}.outcome") {
     "agreed" => {
       size = "{shown.int_at("{at}.mode.width")}x{shown.int_at("{at}.mode.height")}"

@@ -1,0 +1,195 @@
+// Scenes for `POST /feeds/:id/undo`, which is in feeds.stet.
+import server/scenarios { Reply, TestClient, kill, start }
+import ./feeds { Venue, add_feed, lectern_id, plain_feed, projector_id, stage_id, summary, wall_id }
+import ./main { feed_body, register, with_server }
+
+with scenarios
+
+const laptop_id = 5
+
+fn hall() -> Text {
+  feed_body("Hall", stage_id, [(wall_id, 297_000), (projector_id, none)], 340_000)
+}
+
+fn gala() -> Text {
+  feed_body("Gala", laptop_id, [(lectern_id, none), (projector_id, none)])
+}
+
+fn talk() -> Text { plain_feed("Talk", [wall_id]) }
+
+// The usual venue with a second source, and feed 1, which is made as Hall.
+fn set_up() -> Venue {
+  venue = feeds.set_up()
+  laptop = main.add_device(venue.installer, "Laptop", "source")
+  _ = register(laptop, ["1920x1080@60", "1280x800@60"], 165_000, true)
+  _ = add_feed(venue.installer, hall())
+  venue
+}
+
+fn shown(installer: TestClient, id: Int = 1) -> Text { installer.get("/feeds/{id}").body }
+
+fn try_undo(client: TestClient, id: Int = 1) -> Reply { client.post("/feeds/{id}/undo", "") }
+
+// These two have to succeed, and return feed 1 as it's then shown.
+fn repatch(installer: TestClient, body: Str) -> Reply {
+  expect installer.put("/feeds/1", body).status() == 204
+  installer.get("/feeds/1")
+}
+
+fn undo(installer: TestClient) -> Reply {
+  expect try_undo(installer).status() == 204
+  installer.get("/feeds/1")
+}
+
+// The undo has to get 409, and leave every feed as it was. Returns the refusal's code.
+fn refusal(installer: TestClient) -> Text {
+  before = installer.get("/feeds").body
+  refused = try_undo(installer)
+  expect refused.status() == 409 and installer.get("/feeds").body == before
+  refused.text_at("code")
+}
+
+// ## Putting a feed back
+
+test "an undo puts a feed back as it was" {
+  with_server(() => {
+    installer = set_up().installer
+    first = installer.get("/feeds/1")
+    expect summary(first) == "1920x1080@60 standard 148500"
+    expect summary(repatch(installer, gala())) == "1280x800@60 reduced 71000"
+    expect main.listed(installer.get("/feeds?below=1920x1080@60"), "name") == ["Gala"]
+
+    back = undo(installer)
+    expect back.body == first.body
+    expect summary(back, "monitors.0.alone") == "3840x2160@30 standard 297000"
+    expect installer.get("/feeds?below=1920x1080@60").body == `{"items":[]}`
+  })
+}
+
+test "the earlier patch outlasts a restart, and a second undo brings the later one back" {
+  with_server(() => {
+    installer = set_up().installer
+    as_hall = shown(installer)
+    as_gala = repatch(installer, gala()).body
+
+    kill()
+    start([])
+    for expected in [as_hall, as_gala, as_hall] { expect undo(installer).body == expected }
+  })
+}
+
+test "a feed remembers just one earlier patch" {
+  with_server(() => {
+    installer = set_up().installer
+    as_gala = repatch(installer, gala())
+    as_talk = repatch(installer, talk())
+    expect summary(as_talk) == "3840x2160@60 standard 594000"
+    expect undo(installer).body == as_gala.body
+    expect undo(installer).body == as_talk.body
+  })
+}
+
+test "a replacement that changes nothing, or is refused, doesn't count" {
+  with_server(() => {
+    installer = set_up().installer
+    as_hall = shown(installer)
+    _ = repatch(installer, gala())
+    with_ceilings = feed_body("Gala", laptop_id, [(lectern_id, 7), (projector_id, 7)], 7)
+    _ = repatch(installer, with_ceilings.replace(":7", ":null"))
+    no_cable = feed_body("Gala", laptop_id, [(lectern_id, 0), (projector_id, none)])
+    expect installer.put("/feeds/1", no_cable).status() == 400
+
+    _ = add_feed(installer, talk())
+    expect installer.put("/feeds/1", talk()).status() == 409
+    expect undo(installer).body == as_hall
+  })
+}
+
+test "a change to any one part counts, even to the monitors' order" {
+  with_server(() => {
+    installer = set_up().installer
+    as_hall = shown(installer)
+    changed = [
+      feed_body("Hall", stage_id, [(projector_id, none), (wall_id, 297_000)], 340_000),
+      feed_body("hall", stage_id, [(wall_id, 297_000), (projector_id, none)], 340_000),
+      feed_body("Hall", laptop_id, [(wall_id, 297_000), (projector_id, none)], 340_000),
+      feed_body("Hall", stage_id, [(wall_id, 297_000), (projector_id, none)]),
+      feed_body("Hall", stage_id, [(wall_id, 297_001), (projector_id, none)], 340_000),
+      feed_body("Hall", stage_id, [(wall_id, 297_000), (lectern_id, none)], 340_000),
+      feed_body("Hall", stage_id, [(wall_id, 297_000)], 340_000),
+    ]
+    for body in changed {
+      expect repatch(installer, body).body != as_hall
+      expect undo(installer).body == as_hall
+    }
+  })
+}
+
+test "a patch that's put back has its results from the sets as they are now" {
+  with_server(() => {
+    installer = set_up().installer
+    _ = repatch(installer, gala())
+    projector = main.with_key(main.request_key(installer, projector_id))
+    only_720p = main.capabilities(["1280x720@60"], 165_000, true)
+    expect projector.put("/capabilities", only_720p).status() == 204
+
+    back = undo(installer)
+    expect back.text_at("name") == "Hall" and summary(back) == "1280x720@60 standard 74250"
+  })
+}
+
+test "a repeated request undoes once" {
+  with_server(() => {
+    installer = set_up().installer
+    as_hall = shown(installer)
+    _ = repatch(installer, gala())
+    retrying = installer.with_header("idempotency-key", "a")
+    for _ in 0..2 { expect undo(retrying).body == as_hall }
+  })
+}
+
+// ## Refusals
+
+test "an undo is refused while another feed has the earlier name" {
+  with_server(() => {
+    installer = set_up().installer
+    as_hall = shown(installer)
+    _ = repatch(installer, gala())
+    _ = add_feed(installer, plain_feed("Hall", [lectern_id]))
+    expect refusal(installer) == "name_taken"
+
+    expect installer.put("/feeds/2", plain_feed("Foyer", [lectern_id])).status() == 204
+    foyer = shown(installer, 2)
+    expect undo(installer).body == as_hall
+    expect shown(installer, 2) == foyer
+  })
+}
+
+test "a feed that has never been changed has nothing to undo" {
+  with_server(() => {
+    installer = set_up().installer
+    expect refusal(installer) == "nothing_to_undo"
+    _ = repatch(installer, hall())
+    expect refusal(installer) == "nothing_to_undo"
+  })
+}
+
+test "an unknown feed can't be undone, and nor can one that has been removed" {
+  with_server(() => {
+    installer = set_up().installer
+    expect try_undo(installer, 2).status() == 404
+    _ = repatch(installer, gala())
+    expect installer.delete("/feeds/1").status() == 204
+    expect try_undo(installer).status() == 404
+  })
+}
+
+test "only the installer may undo" {
+  with_server(() => {
+    Venue { installer, stage, .. } = set_up()
+    as_gala = repatch(installer, gala()).body
+    expect try_undo(main.add_technician(installer, "ann")).status() == 403
+    expect try_undo(stage.client).status() == 401
+    expect shown(installer) == as_gala
+  })
+}
