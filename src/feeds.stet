@@ -143,7 +143,18 @@ fn undo(installer: Installer, edit tx: Tx, id: Int) {
   current = lock(installer, edit tx, id)
   earlier = find_earlier(installer, edit tx, id)
     else fail error.conflict("the feed has no earlier patch", code: "nothing_to_undo")
+  check_none_removed(installer, edit tx, earlier.device_ids())
   repatch(installer, edit tx, current, earlier)
+}
+
+// An id is never used again and a kind never changes, so a device that's found is the same one.
+fn check_none_removed(installer: Installer, edit tx: Tx, ids: [Int]) {
+  known = tx.all<Int>("select id from {access.devices_to_manage(installer)} where id = any({ids})")
+  for id in ids {
+    if not known.has(id) {
+      fail error.conflict("the earlier patch's device {id} was removed", code: "device_removed")
+    }
+  }
 }
 
 fn remember(installer: Installer, edit tx: Tx, plan: Plan) {

@@ -165,6 +165,42 @@ test "an undo is refused while another feed has the earlier name" {
   })
 }
 
+test "a device that's only in an earlier patch can be removed, and no undo brings it back" {
+  (id, name, kind) = each(
+    (stage_id, "Stage", "source"),
+    (wall_id, "Wall", "monitor"),
+    (projector_id, "Projector", "monitor"),
+  )
+  with_server(() => {
+    installer = set_up().installer
+    as_side = repatch(installer, feed_body("Side", laptop_id, [(lectern_id, none)])).body
+    expect installer.delete("/devices/{id}").status() == 204
+    expect refusal(installer) == "device_removed"
+    expect try_undo(installer).text_at("error") == "the earlier patch's device {id} was removed"
+
+    // A new device of that name is another device, and freeing the feed's name wouldn't help.
+    expect main.enroll(installer, name, kind).status() == 201
+    _ = add_feed(installer, feed_body("Hall", laptop_id, [(lectern_id, none)]))
+    expect refusal(installer) == "device_removed"
+
+    _ = repatch(installer, feed_body("Bar", laptop_id, [(lectern_id, 1)]))
+    expect undo(installer).body == as_side
+  })
+}
+
+test "an undo changes which devices can be removed" {
+  with_server(() => {
+    installer = set_up().installer
+    _ = repatch(installer, gala())
+    _ = undo(installer)
+    for id in [stage_id, wall_id] {
+      expect installer.delete("/devices/{id}").text_at("code") == "in_feed"
+    }
+
+    for id in [laptop_id, lectern_id] { expect installer.delete("/devices/{id}").status() == 204 }
+  })
+}
+
 test "a feed that has never been changed has nothing to undo" {
   with_server(() => {
     installer = set_up().installer
