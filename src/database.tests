@@ -1,4 +1,5 @@
 import sql
+import server/db
 import server/scenarios { as_user }
 import server/test_db
 import ./main { TestDevice }
@@ -61,4 +62,52 @@ test "a database from before given clocks keeps its devices, keys and answers" {
       expect hall.json_at("result") == installer.get("/pairings/1/2").json_at("result")
     },
   )
+}
+
+const rows_without_undo: [Sql] = [
+  "insert into device (name, kind) values ('Stage', 'source'), ('Foyer', 'monitor'), ('Bar', 'monitor')",
+  "insert into feed (name, source_id, max_pixel_clock_khz) values ('Hall', 1, 340000)",
+  "insert into feed_monitor values (1, 0, 3, 297000), (1, 1, 2, null)",
+]
+
+fn with_feed_from_before_undo(scene: fn()) {
+  test_db.run(
+    main.main,
+    Migrations.steps[..9],
+    settings: main.installer_settings,
+    inserts: rows_without_undo,
+    scene,
+  )
+}
+
+test "a feed from before undo has nothing to undo, until it's replaced" {
+  with_feed_from_before_undo(() => {
+    installer = main.log_in("installer")
+    hall = installer.get("/feeds/1")
+    expect installer.post("/feeds/1/undo", "").text_at("code") == "nothing_to_undo"
+
+    expect installer.put("/feeds/1", main.feed_body("Gala", 1, [(2, none)])).status() == 204
+    expect installer.post("/feeds/1/undo", "").status() == 204
+    expect installer.get("/feeds/1").body == hall.body
+  })
+}
+
+// The statements are the ones that that build sends.
+test "a replacement by a build from before undo leaves no outdated patch to go back to" {
+  with_feed_from_before_undo(() => {
+    installer = main.log_in("installer")
+    expect installer.put("/feeds/1", main.feed_body("Gala", 1, [(2, none)])).status() == 204
+    with db.Pool = db.new_pool(), db.Db = test_db.of_scene() {
+      db.transaction(tx => {
+        tx.execute(
+          "update feed set name = 'Talk', source_id = 1, max_pixel_clock_khz = null where id = 1"
+        )
+        tx.execute("delete from feed_monitor where feed_id = 1")
+        tx.execute("insert into feed_monitor values (1, 0, 3, null)")
+      })
+    }
+
+    expect installer.post("/feeds/1/undo", "").text_at("code") == "nothing_to_undo"
+    expect installer.get("/feeds/1").text_at("name") == "Talk"
+  })
 }
