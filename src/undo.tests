@@ -1,4 +1,6 @@
 // Scenes for `POST /feeds/:id/undo`, which is in feeds.stet.
+import sim
+import tasks
 import server/scenarios { Reply, TestClient, kill, start }
 import ./feeds { Venue, add_feed, lectern_id, plain_feed, projector_id, stage_id, summary, wall_id }
 import ./main { feed_body, register, with_server }
@@ -227,5 +229,91 @@ test "only the installer may undo" {
     expect try_undo(main.add_technician(installer, "ann")).status() == 403
     expect try_undo(stage.client).status() == 401
     expect shown(installer) == as_gala
+  })
+}
+
+// ## Races
+// Each seed runs the tasks in another order.
+
+test "undos at once take effect one after another, and nobody sees a mix" (_seed: sim.Seed) {
+  count = each(2, 3)
+  with_server(() => {
+    installer = set_up().installer
+    as_hall = shown(installer)
+    patches = [repatch(installer, gala()).body, as_hall]
+    simulate(only: [], () => {
+      _ = tasks.map_index(count, _ => {
+        expect patches.has(undo(installer).body)
+        0
+      })
+    })
+
+    expect shown(installer) == patches[count % 2]
+    expect undo(installer).body == patches[(count + 1) % 2]
+  })
+}
+
+test "an undo comes before a replacement or after it" (_seed: sim.Seed) {
+  with_server(() => {
+    installer = set_up().installer
+    _ = repatch(installer, gala())
+    replies = simulate(only: [], () => tasks.map_index(2, i => {
+      if i == 0 { try_undo(installer) } else { installer.put("/feeds/1", talk()) }
+    }))
+
+    expect replies.all(reply => reply.status() == 204)
+    latest = installer.get("/feeds/1").text_at("name")
+    expect [latest, undo(installer).text_at("name")] is ["Talk", "Hall"] | ["Gala", "Talk"]
+  })
+}
+
+test "a device is put back in a feed or is removed, and never both" (_seed: sim.Seed) {
+  id = each(stage_id, wall_id)
+  with_server(() => {
+    installer = set_up().installer
+    as_hall = shown(installer)
+    as_gala = repatch(installer, gala()).body
+    replies = simulate(only: [], () => tasks.map_index(2, i => {
+      if i == 0 { try_undo(installer) } else { installer.delete("/devices/{id}") }
+    }))
+
+    (undoing, removal) = (replies[0], replies[1])
+    if undoing.status() == 204 {
+      expect removal.text_at("code") == "in_feed" and shown(installer) == as_hall
+    } else {
+      expect undoing.text_at("code") == "device_removed"
+      expect removal.status() == 204 and shown(installer) == as_gala
+    }
+  })
+}
+
+test "a name goes back to its feed or to a new one, and never both" (_seed: sim.Seed) {
+  with_server(() => {
+    installer = set_up().installer
+    _ = repatch(installer, gala())
+    replies = simulate(only: [], () => tasks.map_index(2, i => {
+      if i == 0 { try_undo(installer) } else { installer.post("/feeds", hall()) }
+    }))
+
+    (undoing, adding) = (replies[0], replies[1])
+    names = main.listed(installer.get("/feeds"), "name")
+    if undoing.status() == 204 {
+      expect adding.text_at("code") == "name_taken" and names == ["Hall"]
+    } else {
+      expect undoing.text_at("code") == "name_taken" and names == ["Gala", "Hall"]
+    }
+  })
+}
+
+test "whatever fails, a feed and its earlier patch change places or both stay" {
+  set_time_limit(2m)
+  with_server(() => {
+    installer = set_up().installer
+    as_hall = shown(installer)
+    as_gala = repatch(installer, gala()).body
+    reply = simulate(() => try_undo(installer))
+    both = [shown(installer), undo(installer).body]
+    expect both == [as_hall, as_gala]
+      or (both == [as_gala, as_hall] and reply.end is not :status(204))
   })
 }
