@@ -1,7 +1,10 @@
 // Scenes for `POST /feeds/:id/undo`, which is in feeds.stet.
+import json
+import random { Rng }
 import sim
 import tasks
 import server/scenarios { Reply, TestClient, kill, start }
+import ./drawn
 import ./feeds { Venue, add_feed, lectern_id, plain_feed, projector_id, stage_id, summary, wall_id }
 import ./main { feed_body, register, with_server }
 
@@ -315,5 +318,111 @@ test "whatever fails, a feed and its earlier patch change places or both stay" {
     both = [shown(installer), undo(installer).body]
     expect both == [as_hall, as_gala]
       or (both == [as_gala, as_hall] and reply.end is not :status(204))
+  })
+}
+
+// ## Against a plain model
+// It's written from the ticket, and keeps each feed's whole history.
+
+data Patch { name: Text, source_id: Int, splitter: Int?, monitors: List<(Int, Int?)> }
+
+fn Patch.body(self) -> Text { feed_body(@name, @source_id, @monitors, @splitter) }
+
+fn Patch.device_ids(self) -> List<Int> { [@source_id] + @monitors.map(output => output.0) }
+
+fn Patch.check_shown(self, page: Reply, at: Str) {
+  expect page.text_at("{at}.name") == @name and page.int_at("{at}.source_id") == @source_id
+  expect page.json_at("{at}.max_pixel_clock_khz") == json.encode(@splitter)
+  expect page.int_at("{at}.monitors.size") == @monitors.size
+  for i, (id, cable) in @monitors {
+    expect page.int_at("{at}.monitors.{i}.monitor_id") == id
+    expect page.json_at("{at}.monitors.{i}.max_pixel_clock_khz") == json.encode(cable)
+  }
+}
+
+// Feed n has the nth history. Each method returns the status and the code that its request gets.
+data Model { histories: List<List<Patch>>, removed: List<Int> = [] }
+
+fn Model.patches(self) -> List<Patch> { @histories.filter_map(history => history.last()) }
+
+fn Model.put(edit self, index: Int, patch: Patch) -> Text {
+  if @removed.any(id => patch.device_ids().has(id)) { return "400" }
+  if @patches()[index] == patch { return "204" }
+  for i, other in @patches() {
+    if i != index and other.name == patch.name { return "409 name_taken" }
+  }
+
+  @histories[index].push(patch)
+  "204"
+}
+
+fn Model.undo(edit self, index: Int) -> Text {
+  history = @histories[index]
+  earlier = history.get(history.size - 2) else return "409 nothing_to_undo"
+  if @removed.any(id => earlier.device_ids().has(id)) { return "409 device_removed" }
+  @put(index, earlier)
+}
+
+fn Model.remove_device(edit self, id: Int) -> Text {
+  if @removed.has(id) { return "404" }
+  if @patches().any(patch => patch.device_ids().has(id)) { return "409 in_feed" }
+  @removed.push(id)
+  "204"
+}
+
+fn answer(reply: Reply) -> Text {
+  if reply.status() == 409 { "409 {reply.text_at("code")}" } else { "{reply.status()}" }
+}
+
+// It changes one part or none, so that names clash and patches come round again.
+fn draw_change(edit rng: Rng, patch: Patch) -> Patch {
+  ceilings: [Int?] = [none, 1, Int.max_value()]
+  names: [Str] = ["Hall", "Gala", `O'Neil "2" \ 字`]
+  match rng.below(6) {
+    0 | 1 => Patch { ..patch, name: drawn.pick(edit rng, names) }
+    2 => Patch { ..patch, source_id: drawn.pick(edit rng, [stage_id, laptop_id]) }
+    3 => Patch { ..patch, splitter: drawn.pick(edit rng, ceilings) }
+    4 => {
+      ids = rng.sample([wall_id, projector_id, lectern_id], 1 + rng.below(3))
+      Patch { ..patch, monitors: ids.map(id => (id, drawn.pick(edit rng, ceilings))) }
+    }
+    else => patch
+  }
+}
+
+test "through drawn replacements, undos and removals, two feeds follow the model" (seed: sim.Seed) {
+  set_time_limit(2m)
+  with_server(() => {
+    var rng = random.new(seed)
+    installer = set_up().installer
+    first = Patch {
+      name: "Hall",
+      source_id: stage_id,
+      splitter: 340_000,
+      monitors: [(wall_id, 297_000), (projector_id, none)],
+    }
+
+    second = Patch { ..first, name: "Gala", monitors: [(lectern_id, none)] }
+    _ = add_feed(installer, second.body())
+    var model = Model { histories: [[first], [second]] }
+    for _ in 0..80 {
+      index = rng.below(2)
+      match rng.below(10) {
+        0 | 1 => {
+          // A device that's drawn freely would seldom be one that an undo needs.
+          id = drawn.pick(edit rng, model.histories[index].last_items(2)[0].device_ids())
+          expect answer(installer.delete("/devices/{id}")) == model.remove_device(id)
+        }
+        2..=5 => expect answer(try_undo(installer, index + 1)) == model.undo(index)
+        else => {
+          patch = draw_change(edit rng, model.patches()[index])
+          expect answer(installer.put("/feeds/{index + 1}", patch.body()))
+            == model.put(index, patch)
+        }
+      }
+
+      page = installer.get("/feeds")
+      for i, patch in model.patches() { patch.check_shown(page, "items.{i}") }
+    }
   })
 }
