@@ -122,6 +122,33 @@ def check_feeds(token, slow_monitor_id):
     assert call("GET", f"/feeds/{feed['id']}", token) == {**feed, "source_id": 1}
 
 
+def check_undo(token):
+    """Many feeds swap two of the longest patches at once, as when a show ends."""
+    feeds = call("GET", "/feeds", token)["items"]
+    top = 2**63 - 1
+
+    def repatch(feed, mark):
+        monitors = [{"monitor_id": each["monitor_id"], "max_pixel_clock_khz": top} for each in feed["monitors"]]
+        call("PUT", f"/feeds/{feed['id']}", token, {
+            "name": str(feed["id"]).ljust(100, mark),
+            "source_id": feed["source_id"],
+            "max_pixel_clock_khz": top,
+            "monitors": monitors[::-1] if mark == "🎭" else monitors})
+
+    def for_every_feed(label, step):
+        started = time.monotonic()
+        with ThreadPoolExecutor(8) as pool:
+            list(pool.map(step, feeds))
+        print(f"{time.monotonic() - started:6.2f} s  {len(feeds)} {label}", flush=True)
+        return call("GET", "/feeds", token)["items"]
+
+    house = for_every_feed("replacements", lambda feed: repatch(feed, "🏠"))
+    show = for_every_feed("replacements", lambda feed: repatch(feed, "🎭"))
+    assert house != show
+    for expected in [house, show]:
+        assert for_every_feed("undos", lambda feed: call("POST", f"/feeds/{feed['id']}/undo", token)) == expected
+
+
 def check(token, keys):
     assert len(timed_get(token, "/devices/1")["modes"]) == 256
     assert timed_get(token, f"/pairings/1/{OVER_HTTP + 1}")["result"]["mode"] == MODES[-1]
@@ -167,6 +194,7 @@ try:
     check_feeds(session, len(device_keys))
     check_with_clocks(session, device_keys)
     check_feeds(session, len(device_keys))
+    check_undo(session)
 finally:
     server.terminate()
     server.wait()
