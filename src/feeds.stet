@@ -58,6 +58,11 @@ fn add(installer: Installer, edit tx: Tx, new: NewFeed) -> http.Noted<db.NoNote,
 }
 
 fn replace_feed(installer: Installer, edit tx: Tx, id: Int, new: NewFeed) {
+  // The patch that's set aside is the one that this feed had, and only if the new one differs.
+  claim before repatch(_, _, had, saving) {
+    had != saving and any lock(_, _, locked) returned found { locked == id and found == had }
+  }
+
   // A new field won't compile until it's listed here.
   NewFeed { name, source_id, max_pixel_clock_khz, monitors } = new
   current = lock(installer, edit tx, id)
@@ -73,6 +78,9 @@ fn lock(installer: Installer, edit tx: Tx, id: Int) -> Plan {
 }
 
 fn repatch(installer: Installer, edit tx: Tx, current: Plan, wanted: Plan) {
+  claim before remember(_, _, kept) { kept == current }
+  claim if succeeds { remember.calls.size == 1 }
+
   Plan { id, name, source_id, max_pixel_clock_khz, monitors } = wanted
   if find_named(installer, edit tx, name) is some(holder) and holder != id { fail name_taken() }
 
@@ -140,6 +148,20 @@ fn add_outputs(installer: Installer, edit tx: Tx, feed_id: Int, outputs: [Output
 // ## Undoing
 
 fn undo(installer: Installer, edit tx: Tx, id: Int) {
+  // This feed's two patches change places, whole and once.
+  claim if succeeds { repatch.calls.size == 1 }
+  claim before repatch(_, _, had, saving) {
+    (any lock(_, _, locked) returned found { locked == id and found == had })
+      and any find_earlier(_, _, asked) returned found { asked == id and found == some(saving) }
+  }
+
+  // No device is put back without being looked for.
+  claim before repatch(_, _, _, saving) {
+    any check_none_removed(_, _, ids) returned _ {
+      ids.has(saving.source_id) and every output in saving.monitors { ids.has(output.monitor_id) }
+    }
+  }
+
   current = lock(installer, edit tx, id)
   earlier = find_earlier(installer, edit tx, id)
     else fail error.conflict("the feed has no earlier patch", code: "nothing_to_undo")
