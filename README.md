@@ -53,6 +53,15 @@ The outer ceiling is the splitter's, and the one beside a monitor is its cable's
 
 Each monitor also has `alone`, the result if it were the only one, with the same splitter and cable. That shows which screen to swap.
 
+**After a show,** put a feed back as it was just before its last replacement:
+
+    curl -s -X POST $api/feeds/1/undo -H "$me"
+
+That restores its name, source, monitors and ceilings. A second undo brings the show's patch back. Saving just what the feed already has doesn't count as a replacement. An undo that gets 409 changes nothing, and its `code` says why:
+- `nothing_to_undo`: the feed has no earlier patch.
+- `device_removed`: a device of the earlier patch has since been removed.
+- `name_taken`: another feed has the earlier name. Try again once it's free.
+
 ## Routes
 | Who | Route | What it does |
 |-|-|-|
@@ -69,6 +78,7 @@ Each monitor also has `alone`, the result if it were the only one, with the same
 | | `POST /password` `{password, new_password}`, `POST /logout` | Their own account |
 | The installer | `POST /devices` `{name, kind}`, `DELETE /devices/:id` | Enrolls or removes a `source` or a `monitor`. One that's in a feed can't be removed |
 | | `POST /feeds` `{name, source_id, max_pixel_clock_khz, monitors}`, `PUT /feeds/:id`, `DELETE /feeds/:id` | Makes a feed, replaces all of it, or removes it |
+| | `POST /feeds/:id/undo` | Puts a feed back as it was before its last replacement |
 | | `POST /devices/:id/key` `{password}`, `DELETE /devices/:id/key` | Issues a key, which is shown once and ends the last, or revokes it |
 | | `POST /technicians` `{name, password}`, `DELETE /technicians/:id`, `GET /technicians` | The technicians' accounts |
 
@@ -109,6 +119,12 @@ Proved for any feeds and sets that have been read (src/feed.stet):
 
 Saving feeds, reading them and their sets back, and following `next` from page to page are only tested.
 
+Proved of the calls that a replacement and an undo make (src/feeds.stet):
+- An undo that succeeds makes one call to save a patch. That's the earlier patch that was read for the feed in the path, after a check for removed devices that was given all of its devices.
+- Both ask to remember the patch that was read as that feed's current one. A replacement that's equal to it saves nothing.
+
+What those reads, writes and that check do is only tested.
+
 Proved of every route (src/main.stet, src/registration.stet, src/device_keys.stet):
 - A set is only saved for the device that the caller's key belongs to, and that key is locked in the same transaction. A registration that succeeds makes one call to save all that it sent.
 - A key is only made after the caller's password is confirmed, for the device in the path, and in the transaction that revokes that device's earlier keys.
@@ -120,7 +136,8 @@ Only tested:
 - The calculated clocks that the proofs rely on. They're compared with well-known CVT and CTA-861 figures, with CVT modes that Linux lists, and with CVT's formulas for both blankings, but not with real hardware or the standards' own text.
 - That the SQL replaces the right set, and all of it at once. Registrations race with reads, revocations and removals, and meet crashes and lost replies (src/registration.tests).
 - That no feed names a removed device, which the database's foreign keys also enforce, and that a feed is replaced all at once. Feeds race with removals and with each other, and meet crashes and lost replies (src/feeds.tests).
-- That a database from before given clocks and feeds keeps its devices, keys and answers (src/database.tests).
+- That an undo gives back exactly the earlier patch, all at once, and changes no other feed, and that one that's refused changes nothing. Drawn steps are compared with a plain model, and undos race with each other, replacements, removals and new feeds, and meet crashes and lost replies (src/undo.tests).
+- That a database from before given clocks and feeds keeps its devices, keys and answers, and that a feed which an older build saved or replaced has nothing to undo (src/database.tests).
 - Who may call each route (src/access.tests), and that no reply to another technician depends on a saved search (src/saved_searches.tests). A device's key is tried on every other route that needs a caller (src/registration.tests).
 - Searches, sorts and their pages, and the pairings and feeds that the routes return. They're compared with plain answers on drawn venues of up to 14 devices, and the edges of a request's 100,000 pairings are tried on one venue of 1,400, and those of its 500 feeds on one with 2,000 feeds.
 - That taking turns leaves room for other requests, and that a filter whose cost multiplies is refused (src/search.tests).
