@@ -87,6 +87,8 @@ That restores its name, source, monitors and ceilings. A second undo brings the 
 **Filters** compare `id`, `name`, `kind`, `max_pixel_clock_khz`, `accepts_reduced_blanking` and `registered_at`, by `=`, `!=`, `<`, `<=`, `>`, `>=`, `in` and `contains`, joined by `and`, `or` and `not`. `modes.any(width >= 3840 and height >= 2160 and refresh_hz >= 60)` asks for one mode that meets all three.
 
 ## What's proved, and what's tested
+The proofs are about what the program works out from the data that it has read, and which calls it makes. Reading a request, including its `below` target, writing the reply, and all that the SQL and the server library do are only tested.
+
 Proved for any two capability sets (src/negotiation.stet):
 - The chosen mode and blanking are offered by both sides, and the clock that's reported is the pair's, and within both ceilings.
 - Neither device gave that mode and blanking a clock above either ceiling, in any of its entries.
@@ -95,16 +97,16 @@ Proved for any two capability sets (src/negotiation.stet):
 - Neither side is sent more visible pixels a second than its ceiling.
 - If neither side gives a clock, the choice goes by the calculated ones alone.
 
-Proved for any list of modes (src/offers.stet): it's refused just when a given clock is too slow for its visible pixels. Otherwise it has just the listed modes, each with the highest clock that's given for each blanking. Reading the entries, storing them and showing them are only tested, and so is which field a refusal names.
+Proved for any list of modes that has been read (src/offers.stet): it's refused just when a given clock is too slow for its visible pixels. Otherwise the set has just the listed modes, each with the highest clock that's given for each blanking. That the same set is stored and shown is only tested, and so is which field a refusal names.
 
 Proved of the calculated clock (src/timing.stet): reduced blanking adds the fewest lines that hold the sync and the porches and last over 460 µs. The length of that sync, and the clock itself, are only tested.
 
-Proved for any target and page size, and any sources and monitors in order of id from 1 (src/pairing.stet, src/pairing_proofs.stet):
+Proved of lists of pairings, for any target and page size, and any sources and monitors in order of id from 1 (src/pairing.stet, src/pairing_proofs.stet):
 - A page has just the pairings below the target from its `after` to its `next`, in order and once each. `next` always moves on, never passes a source that wasn't looked at, and reads back as it was written.
 - A page that has a `next` is full, or has covered all the sources that a request has room for.
 - Following `next` comes to an end. If no set changes meanwhile, it lists every pairing below the target once, and no others.
 
-That last proof has a model in place of the queries. That they return the right devices is only tested, and that they return them in order is checked on every call.
+All three rely on the queries to find the right devices, which is only tested. That the devices come in order is checked on every call.
 
 Proved for any source, splitter, monitors and cables (src/splitter.stet, src/splitter_proofs.stet):
 - A feed's mode and blanking are offered by all of its devices. Its clock is the highest of the pairs', and within every ceiling on the way.
@@ -117,20 +119,21 @@ Proved for any feeds and sets that have been read (src/feed.stet):
 - A feed's result, and each monitor's `alone`, are worked out from the right sets and ceilings. Each is `not_registered` just when one of its devices has no set, and then names just those, in order.
 - Given feeds in order of id, a page has just those below the target up to its `next`, in order and once each. A page that has a `next` is full, or has covered all the feeds that a request has room for.
 
-Saving feeds, reading them and their sets back, and following `next` from page to page are only tested.
+That a feed is shown with the name, source and ceilings that were saved is only tested, and so is following `next` from one page of feeds to another.
 
 Proved of the calls that a replacement and an undo make (src/feeds.stet):
-- An undo that succeeds makes one call to save a patch. That's the earlier patch that was read for the feed in the path, after a check for removed devices that was given all of its devices.
-- Both ask to remember the patch that was read as that feed's current one. A replacement that's equal to it saves nothing.
+- An undo that succeeds asks once to save a patch, and it's the earlier patch that it read for that feed. First it passes all of that patch's devices to the check for removed ones.
+- Whenever an undo or a replacement saves a patch, it asks to remember the one that it read as the feed's current patch.
+- A replacement only asks to save a patch that differs from the current one.
 
-What those reads, writes and that check do is only tested.
+It's only tested that a replacement saves what you sent, that it does so whenever that's a change, and that the check finds a removed device.
 
 Proved of every route (src/main.stet, src/registration.stet, src/device_keys.stet):
 - A set is only saved for the device that the caller's key belongs to, and that key is locked in the same transaction. A registration that succeeds makes one call to save all that it sent.
 - A key is only made after the caller's password is confirmed, for the device in the path, and in the transaction that revokes that device's earlier keys.
 - A filter is only made into a query during a search's turn, or to check it as it's saved.
 
-These say which calls are made, and can't see what the SQL or the server library does. They rely on src/access.stet to give out no other way to write a set. Each write of a set is also checked as it runs, and refused if its row is another device's.
+These rely on src/access.stet to give out no other way to write a set. Each write of a set is also checked as it runs, and refused if its row is another device's.
 
 Only tested:
 - The calculated clocks that the proofs rely on. They're compared with well-known CVT and CTA-861 figures, with CVT modes that Linux lists, and with CVT's formulas for both blankings, but not with real hardware or the standards' own text.
@@ -141,4 +144,4 @@ Only tested:
 - Who may call each route (src/access.tests), and that no reply to another technician depends on a saved search (src/saved_searches.tests). A device's key is tried on every other route that needs a caller (src/registration.tests).
 - Searches, sorts and their pages, and the pairings and feeds that the routes return. They're compared with plain answers on drawn venues of up to 14 devices, and the edges of a request's 100,000 pairings are tried on one venue of 1,400, and those of its 500 feeds on one with 2,000 feeds.
 - That taking turns leaves room for other requests, and that a filter whose cost multiplies is refused (src/search.tests).
-- The largest venue, of 4,000 devices with 256 modes each and 2,000 feeds of 64 monitors, with and without given clocks, where a page of pairings or feeds takes up to about four seconds (test/largest_venue.py).
+- The largest venue, of 4,000 devices with 256 modes each and 2,000 feeds of 64 monitors, with and without given clocks, where a page of pairings or feeds takes up to about four seconds (test/largest_venue.py). That's for one list at a time, with a simple filter or none. Each mention of `modes` in a filter can add over half a second.
