@@ -1,5 +1,49 @@
 # Reviews
 
+## 2027-01-07, at 6ded933
+No new bug. I looked where the review below didn't. The code hasn't changed since, so its bug is still open.
+
+### For the owner to decide
+I saw each of these. None breaks a written rule, but each could hurt a user.
+1. **An installer can't be replaced.** Restart with another `INSTALLER_NAME` and password, as when the
+   installer leaves. That adds a second installer, and the first still logs in and issues device keys.
+   `GET /technicians` shows neither, and `DELETE /technicians/:id` on the first gets 403 `outranked`.
+   Restarting with just a new `INSTALLER_PASSWORD` changes nothing: the old one works, and the new doesn't.
+2. **A device that goes back to an earlier set can be ignored.** It registers set A with an
+   `idempotency-key`, then set B, and then A with the first key again, as firmware would if its key were
+   a hash of the set. All three get 204, and the stored set is B. The third looks just like a late retry.
+3. **A sorted list of devices can miss one that registers meanwhile.** Get the first page of
+   `/devices?sort=-registered_at`, have a device from a later page register the same set again, and follow
+   `next`. It's on no page. So too with `sort=max_pixel_clock_khz`, if it lowers its ceiling.
+4. **Two easy slips in a filter get 200 and a misleading list.** `kind = "Monitor"` finds nothing, and
+   `kind != "monitors"` finds everything. `modes.width >= 3840 and modes.refresh_hz >= 120` finds a device
+   with no such mode, since each test may be met by a different one. README.md gives `modes.any(…)` for
+   that, but doesn't warn of the other form.
+5. **One mention of `modes` can cost as much as 20.** In the largest venue,
+   `modes.any(refresh_hz=100 or refresh_hz=101 or …)` takes 8 s with 200 comparisons, and 17 s with 499.
+   A list of 50 exact modes takes 1 s.
+
+Two smaller things: a technician has `disabled` in the reply to `POST /technicians`, but `shut` in
+`GET /technicians`. And a saved search with 20 mentions of `modes` gets 400 if it's sorted by a field of `modes`.
+
+### What I tried
+All of it was on the built server, over HTTP, with Postgres 15.
+- **Crashes in the middle of writes:** 40 of `kill -9`, then database connections cut at random, then an
+  8 s outage, during about 14,000 replacements, undos and registrations. Each was read back. None was
+  torn, none was lost after a 204, and none that was retried with its key was done twice.
+- **Older builds:** a database made by 3a7d17d, with 444556e running beside this build and after it.
+- **Accounts:** odd names and passwords, 40 wrong guesses, logging out across two servers, removing a
+  technician while they save searches and then reusing the name, and 24 keys for one device, 8 at a time.
+- **Limits under races:** 16 to 64 callers at once across the 2,000 devices of a kind, the 2,000 feeds and
+  the 1,000 searches. Each stopped exactly at its limit.
+- **Paging to the end:** 231,360 pairings of 1,000 varied devices against a model of my own, with and
+  without targets, filters and saved searches. Nine sorts, removing a cursor's own devices, the longest
+  saved searches, and a database with a language's collation, another time zone and another date style.
+- **Input:** other ways to write a number, a repeated field, the largest set indented, times in filters,
+  and the largest filter of eight shapes, each saved and then run.
+- **The largest venue,** with copied sets: before and after `analyze`, filters with `^`, sorts by `modes`,
+  and each of 2,000 feeds, 32 at a time. With 8 lists of pairings at once, the server peaked at about 940 MB.
+
 ## 2027-01-07, at ce8a94b
 One small bug. I saw no wrong mode, no lost write, and nobody reaching what isn't theirs.
 
