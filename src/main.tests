@@ -95,6 +95,16 @@ pub fn set_up_venue() -> TestClient {
   installer
 }
 
+// Enrolls Stage, Wall and Lectern, with ids from 1, and returns Lectern.
+pub fn set_up_lecture_hall(installer: TestClient) -> TestDevice {
+  uhd: [Str] = ["3840x2160@60", "1920x1080@60", "1280x720@60"]
+  _ = register(add_device(installer, "Stage", "source"), uhd, 600_000, true)
+  _ = register(add_device(installer, "Wall", "monitor"), uhd[..2], 600_000)
+  lectern = add_device(installer, "Lectern", "monitor")
+  _ = register(lectern, ["1280x720@60"], 110_000)
+  lectern
+}
+
 // Returns the text at `field` in each item of a page.
 pub fn listed(page: Reply, field: Str) -> List<Text> {
   List.filled_by(page.int_at("items.size"), i => page.text_at("items.{i}.{field}"))
