@@ -1,4 +1,6 @@
 // Replacing the installer, by starting the server with another name.
+import json
+import net
 import sql
 import server/db { Schema }
 import server/scenarios { TestClient, start }
@@ -91,5 +93,123 @@ test "two installers that an older build left both become technicians" {
     restart_as("cy")
     expect installers() == ["cy"]
     expect listed(log_in("cy").get("/technicians"), "name") == ["ann", "bea"]
+  })
+}
+
+// ## There's only one
+
+type Person = ann | bea | cy | di
+type Step = start_as(Person) | add_technician(Person) | remove(Person)
+type Steps = List<Step> where it.size <= 8
+
+data Staffing { installer: Person, technicians: Set<Person>, have_been_installer: Set<Person> }
+
+fn Staffing.apply(edit self, step: Step) {
+  match step {
+    :start_as(person) => if not @technicians.has(person) and not @have_been_installer.has(person) {
+      @technicians.add(@installer)
+      @installer = person
+      @have_been_installer.add(person)
+    }
+    :add_technician(person) => if person != @installer { @technicians.add(person) }
+    :remove(person) => _ = @technicians.swap_remove(person)
+  }
+}
+
+fn perform(step: Step, installer: TestClient) {
+  match step {
+    :start_as(person) => restart_as(person.name)
+    :add_technician(person) => {
+      body = json.object().put("name", person.name).put("password", password).finish()
+      _ = installer.post("/technicians", body)
+    }
+    :remove(person) => {
+      account = try_log_in(person.name, password)
+      if account.status() == 200 { _ = installer.delete("/technicians/{account.text_at("id")}") }
+    }
+  }
+}
+
+test "after any starts, only the newest installer has an installer's powers" (steps: Steps) {
+  set_time_limit(2m)
+  with_ann_as_installer(() => {
+    var model = Staffing {
+      installer: :ann,
+      technicians: Set(),
+      have_been_installer: Set.of([:ann]),
+    }
+
+    var installer = log_in("ann")
+    for step in steps {
+      perform(step, installer)
+      model.apply(step)
+
+      installer = log_in(model.installer.name)
+      technicians = model.technicians.map(person => copy person.name).sorted()
+      expect listed(installer.get("/technicians"), "name").sorted() == technicians
+      for name in technicians {
+        expect main.enroll(log_in(name), "Camera", "source").status() == 403
+      }
+    }
+  })
+}
+
+// Starts another copy of the server, beside the one that's running.
+fn start_beside(name: Str, port: Int) -> scenarios.HostProcess {
+  scenarios.start_command("PORT={port} INSTALLER_NAME={name}")
+}
+
+fn is_serving(port: net.Port) -> Bool {
+  scenarios.anonymous().with_port(port).get("/healthz").end is :status(200)
+}
+
+test "a request that was opened before its installer was replaced is refused" {
+  (route, body) = each(
+    ("POST /devices/3/key", json.object().put("password", password).finish()),
+    ("POST /devices", `{"name":"Camera","kind":"source"}`),
+    ("POST /technicians", `{"name":"ann again","password":"only ann knows"}`),
+    ("POST /feeds", main.feed_body("Gala", 1, [(3, none)])),
+    ("PUT /feeds/1", main.feed_body("Gala", 1, [(3, none)])),
+  )
+  with_ann_as_installer(() => {
+    ann = log_in("ann")
+    lectern = main.set_up_lecture_hall(ann)
+    _ = ann.post("/feeds", main.feed_body("Hall", 1, [(2, none)]))
+    venue = venue_as_shown(ann)
+
+    // She has been told to go on, and holds back the body.
+    head = "{route} HTTP/1.1\r\nhost: localhost\r\nexpect: 100-continue\r\n"
+      + "authorization: Bearer {try_log_in("ann", password).text_at("token")}\r\n"
+      + "content-type: application/json\r\ncontent-length: {body.size}\r\n\r\n"
+    expect scenarios.write("ann", head, 1s)[0].status() == 100
+
+    _ = start_beside("bea", 9001)
+    expect scenarios.becomes_true(5s, () => is_serving(9001))
+    expect scenarios.write("ann", body, 5s)[0].status() == 403
+
+    bea = log_in("bea")
+    expect venue_as_shown(bea) == venue and listed(bea.get("/technicians"), "name") == ["ann"]
+    expect main.register(lectern, [], 1).status() == 204
+  })
+}
+
+test "two servers that each add an installer at once leave just one" {
+  set_time_limit(2m)
+  with_ann_as_installer(() => {
+    simulate(only: [], () => {
+      _ = (start_beside("bea", 9001), start_beside("cy", 9002))
+      expect scenarios.becomes_true(30s, () => is_serving(9001) and is_serving(9002))
+    })
+
+    expect installers() is ["bea"] | ["cy"]
+  })
+}
+
+test "whatever fails in a start, the installer is replaced all at once or not at all" {
+  set_time_limit(2m)
+  with_ann_as_installer(() => {
+    simulate(() => restart_as("bea"))
+    has_bea = try_log_in("bea", password).status() == 200
+    expect installers() == [if has_bea { "bea" } else { "ann" }]
   })
 }
