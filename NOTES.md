@@ -26,6 +26,7 @@
 13. No feed ever names a device that has been removed.
 14. An undo that succeeds gives back exactly what the feed had before its last replacement, all at once.
 15. An undo that's refused changes nothing, and no undo changes another feed.
+16. Once a new installer has been added, no earlier one can do anything that a technician can't.
 
 ## Other rules that a user would notice
 - Modes match by width, height and refresh alone, and exactly, so 59.94 Hz and 60 Hz are different.
@@ -54,6 +55,9 @@
   `not_registered`. The filter `registered_at = null` finds such devices.
 - Only the installer hands out keys, since whoever can get a device's key can replace its set.
 - A device's key doesn't expire, and goes on working when the installer changes their password.
+- A write that the database has already begun when its installer is replaced counts as coming first.
+- A start with a technician's name adds nobody, and nor does a later one after they've been removed.
+- If an older build left several installers, they all stay until a start adds another.
 - Revoking or replacing a device's key keeps its set. Removing the device doesn't.
 - Removing a device that's in a feed gets 409 `in_feed`, which names the oldest such feed, and the
   device keeps its set and its key. Its key can still be revoked.

@@ -31,6 +31,16 @@ A pairing has its `source`, its `monitor` and a `result`, which is one of these:
 
 The other `reason` is `nothing_in_common`.
 
+## Replacing the installer
+If the installer has left or lost the password:
+1. Restart with an `INSTALLER_NAME` that no earlier start has used and no technician has, and an `INSTALLER_PASSWORD` for it. That adds the new installer, and at the same moment makes every earlier one a technician, even in sessions that are already open.
+2. Log in under the new name, to be sure that it worked. If the name is taken or the password is refused, the server logs a warning and goes on with the installer that it had.
+3. Find the earlier installer in `GET /technicians`, and remove them with `DELETE /technicians/:id` if they should have no access.
+
+Devices, sets, feeds and device keys stay as they are throughout, and so do the technicians. So if the earlier installer may have kept a device's key, issue a new one.
+
+**A start that adds nobody changes nothing.** Old settings can't bring an installer back, and a new `INSTALLER_PASSWORD` alone does nothing. An installer who knows their password changes it with `POST /password`.
+
 ## Pixel clocks
 Unless a device gives a mode's clock, it's calculated from CTA-861 or VESA CVT, and **that's only an estimate.** Against VESA's DMT timings, ours are from 21% too low to 4% too high, and against other timings they can be higher still. 1600x900 at 60 Hz with reduced blanking is reckoned at 97,750 kHz where DMT has 108,000, so it may be agreed when it won't fit. 2560x1080 at 60 Hz is reckoned at 230,000, which is 16% too high for a monitor that runs it at 198,000, so it may be passed over.
 
@@ -141,6 +151,7 @@ Only tested:
 - That no feed names a removed device, which the database's foreign keys also enforce, and that a feed is replaced all at once. Feeds race with removals and with each other, and meet crashes and lost replies (src/feeds.tests).
 - That an undo gives back exactly the earlier patch, all at once, and changes no other feed, and that one that's refused changes nothing. Drawn steps are compared with a plain model, and undos race with each other, replacements, removals and new feeds, and meet crashes and lost replies (src/undo.tests).
 - That a database from before given clocks and feeds keeps its devices, keys and answers, and that a feed which an older build saved or replaced has nothing to undo (src/database.tests).
+- That only the newest installer has an installer's powers. Drawn starts are compared with a plain model, and starts race with each other and with an open request, and meet crashes (src/installer.tests).
 - Who may call each route (src/access.tests), and that no reply to another technician depends on a saved search (src/saved_searches.tests). A device's key is tried on every other route that needs a caller (src/registration.tests).
 - Searches, sorts and their pages, and the pairings and feeds that the routes return. They're compared with plain answers on drawn venues of up to 14 devices, and the edges of a request's 100,000 pairings are tried on one venue of 1,400, and those of its 500 feeds on one with 2,000 feeds.
 - That taking turns leaves room for other requests, and that a filter whose cost multiplies is refused (src/search.tests).

@@ -13,7 +13,7 @@ import ./database
 
 // ## Callers
 
-// A technician has role 0.
+pub const technician_role = 0
 pub const installer_role = 1
 
 pub type Installer = Staff<Text>

@@ -22,6 +22,27 @@ pub fn add_routes(edit router: http.Router<Text>) {
   })
 }
 
+// A name is only ever added once, so old settings can't bring back an installer who was replaced.
+pub fn add_installer_from_env() {
+  members.add_admin_from_env_with(
+    "INSTALLER_NAME",
+    "INSTALLER_PASSWORD",
+    accounts,
+    role: access.installer_role,
+    (tx, installer) => make_others_technicians(edit tx, installer.id),
+  )
+}
+
+// A transaction can't read who has which role, so it sets everyone's. Finding the installers before
+// it began would miss one that another server was adding.
+fn make_others_technicians(edit tx: Tx, installer_id: Str) {
+  for id in tx.all<Text>(
+    "select id from {members_sql.member_names()} member where id <> {installer_id}"
+  ) {
+    members.set_role(edit tx, id, access.technician_role, members.allowed_by_app(), accounts)
+  }
+}
+
 // server/members limits guesses itself.
 fn log_in(_: Anyone<NoLimit>, request: Request) -> Response {
   members.log_in_by_name(request, accounts)

@@ -1,7 +1,6 @@
 // Replacing the installer, by starting the server with another name.
 import json
 import net
-import sql
 import server/db { Schema }
 import server/scenarios { TestClient, start }
 import server/test_db
@@ -63,16 +62,39 @@ test "a start that adds nobody changes nothing" {
   with_ann_as_installer(() => {
     restart_as("bea")
     _ = main.add_technician(log_in("bea"), "cy")
-    for name in ["ann", "ANN", "cy", "bea", ""] {
+    for name in ["ann", "ANN", "cy", "bea"] {
       restart_as(name, "another password")
       expect installers() == ["bea"]
       expect listed(log_in("bea").get("/technicians"), "name") == ["ann", "cy"]
-      expect try_log_in(name, "another password").status() != 200
+      expect try_log_in(name, "another password").status() == 401
     }
 
-    // The password is too short.
-    restart_as("di", "x")
-    expect installers() == ["bea"]
+    for (name, first_password) in [("", password), ("di", "short")] {
+      restart_as(name, first_password)
+      expect installers() == ["bea"]
+    }
+  })
+}
+
+test "old settings add nobody, even once the person whom they name has been removed" {
+  with_ann_as_installer(() => {
+    restart_as("bea")
+    bea = log_in("bea")
+    for name in ["cy", "di"] { _ = main.add_technician(bea, name) }
+    since = scenarios.checkpoint()
+    restart_as("cy")
+    expect since.was_logged("WARNING")
+    for id in listed(bea.get("/technicians"), "id") { _ = bea.delete("/technicians/{id}") }
+
+    for name in ["ann", "cy"] {
+      restart_as(name)
+      expect installers() == ["bea"] and try_log_in(name, password).status() == 401
+    }
+
+    // Neither having been a technician's nor a refused password uses a name up.
+    restart_as("di", "short")
+    restart_as("di")
+    expect installers() == ["di"]
   })
 }
 
@@ -102,14 +124,17 @@ type Person = ann | bea | cy | di
 type Step = start_as(Person) | add_technician(Person) | remove(Person)
 type Steps = List<Step> where it.size <= 8
 
-data Staffing { installer: Person, technicians: Set<Person>, have_been_installer: Set<Person> }
+data Staffing { installer: Person, technicians: Set<Person>, used_names: Set<Person> }
 
 fn Staffing.apply(edit self, step: Step) {
   match step {
-    :start_as(person) => if not @technicians.has(person) and not @have_been_installer.has(person) {
-      @technicians.add(@installer)
-      @installer = person
-      @have_been_installer.add(person)
+    :start_as(person) => {
+      if not @technicians.has(person) and not @used_names.has(person) {
+        @technicians.add(@installer)
+        @installer = person
+      }
+
+      @used_names.add(person)
     }
     :add_technician(person) => if person != @installer { @technicians.add(person) }
     :remove(person) => _ = @technicians.swap_remove(person)
@@ -133,11 +158,7 @@ fn perform(step: Step, installer: TestClient) {
 test "after any starts, only the newest installer has an installer's powers" (steps: Steps) {
   set_time_limit(2m)
   with_ann_as_installer(() => {
-    var model = Staffing {
-      installer: :ann,
-      technicians: Set(),
-      have_been_installer: Set.of([:ann]),
-    }
+    var model = Staffing { installer: :ann, technicians: Set(), used_names: Set.of([:ann]) }
 
     var installer = log_in("ann")
     for step in steps {

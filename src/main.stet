@@ -9,7 +9,6 @@ import server/config
 import server/db { Db }
 import server/db_query
 import server/http
-import server/members
 import server/session
 import server/session_sql
 import ./access
@@ -71,14 +70,7 @@ fn main() {
   // The quotas count rows and then add one, which is only safe if transactions are serializable.
   var opened = db.open_from_settings(db.all_serializable())
   opened.migrate<database.Migrations>()
-  with Db = opened {
-    members.add_admin_from_env(
-      "INSTALLER_NAME",
-      "INSTALLER_PASSWORD",
-      database.accounts,
-      role: access.installer_role,
-    )
-  }
+  with Db = opened { accounts.add_installer_from_env() }
 
   cores.each(config.core_count(port), _ => {
     with Db = opened, session.Sessions = session_sql.in_db() {
