@@ -3,34 +3,14 @@
 each with 256 modes, which it tries without clocks and then with the longest that can be given. Some
 enroll and register over HTTP, all at once, and the rest are copies. It also has 2,000 feeds of 64
 monitors, which are made in the same two ways."""
-import json
-import os
-import subprocess
 import time
-import urllib.error
 import urllib.parse
-import urllib.request
 from concurrent.futures import ThreadPoolExecutor
 
-PASSWORD = "a password for this script"
+from venue import EACH_KIND, FEEDS, MODES, MONITORS_PER_FEED, PASSWORD, call, run_sql, running_server
+
 OVER_HTTP = 50
-EACH_KIND = 2000
-FEEDS = 2000
-MONITORS_PER_FEED = 64
-
-# Each mode is better than the last, which is the most work for the negotiation.
-MODES = [{"width": 1000 + 8 * i, "height": 1000, "refresh_hz": 59.94} for i in range(256)]
 CAPABILITIES = {"modes": MODES, "accepts_reduced_blanking": True, "max_pixel_clock_khz": 600000}
-
-
-def call(method, path, token=None, body=None):
-    headers = {"content-type": "application/json"}
-    if token:
-        headers["authorization"] = "Bearer " + token
-    data = None if body is None else json.dumps(body).encode()
-    request = urllib.request.Request(os.environ["URL"] + path, data, headers, method=method)
-    with urllib.request.urlopen(request, timeout=90) as reply:
-        return json.loads(reply.read() or "null")
 
 
 def timed_get(token, path, **query):
@@ -38,17 +18,6 @@ def timed_get(token, path, **query):
     reply = call("GET", path + "?" + urllib.parse.urlencode(query), token)
     print(f"{time.monotonic() - started:6.2f} s  {path} {query}", flush=True)
     return reply
-
-
-def log_in_when_ready():
-    for _ in range(600):
-        try:
-            return call("POST", "/login", body={"name": "installer", "password": PASSWORD})["token"]
-        except urllib.error.HTTPError:
-            raise
-        except urllib.error.URLError:
-            time.sleep(0.1)
-    raise TimeoutError("the server didn't start")
 
 
 def fill_venue(token):
@@ -70,7 +39,7 @@ def fill_venue(token):
         select id, modes, accepts_reduced_blanking, max_pixel_clock_khz, registered_at
         from device, capability_set where device_id = 1 and id > {len(keys)};
         analyze device, capability_set"""
-    subprocess.run(["psql", os.environ["DATABASE_URL"], "-qc", copies], check=True)
+    run_sql(copies)
     return keys
 
 
@@ -97,7 +66,7 @@ def fill_feeds(token):
         where own.kind = 'feed' and monitor.kind = 'monitor'
           and monitor.n = (own.n * {MONITORS_PER_FEED} + place) % {EACH_KIND};
         analyze feed, feed_monitor"""
-    subprocess.run(["psql", os.environ["DATABASE_URL"], "-qc", copies], check=True)
+    run_sql(copies)
 
 
 def check_feeds(token, slow_monitor_id):
@@ -172,7 +141,7 @@ def check_with_clocks(token, keys):
     copies = """
         update capability_set set (modes, max_pixel_clock_khz) =
           (select modes, max_pixel_clock_khz from capability_set where device_id = 1)"""
-    subprocess.run(["psql", os.environ["DATABASE_URL"], "-qc", copies], check=True)
+    run_sql(copies)
 
     assert timed_get(token, "/devices/1")["modes"] == modes
     result = timed_get(token, f"/pairings/1/{OVER_HTTP + 1}")["result"]
@@ -184,10 +153,7 @@ def check_with_clocks(token, keys):
     assert [item["result"]["reason"] for item in page["items"]] == ["over_ceiling"] * 50
 
 
-settings = {"INSTALLER_NAME": "installer", "INSTALLER_PASSWORD": PASSWORD}
-server = subprocess.Popen([os.environ["PROGRAM"]], env={**os.environ, **settings})
-try:
-    session = log_in_when_ready()
+with running_server() as session:
     device_keys = fill_venue(session)
     fill_feeds(session)
     check(session, device_keys)
@@ -195,6 +161,3 @@ try:
     check_with_clocks(session, device_keys)
     check_feeds(session, len(device_keys))
     check_undo(session)
-finally:
-    server.terminate()
-    server.wait()
