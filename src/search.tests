@@ -183,7 +183,25 @@ fn hold_up_saved_searches(time: Duration) {
     _ = db.execute(
       "create view saved_search as select held_up.* from held_up, pg_advisory_xact_lock_shared(7)"
     )
+  }
 
+  hold_lock(time)
+}
+
+// The same for any request that reads a capability set.
+fn hold_up_sets(time: Duration) {
+  with db.Pool = db.new_pool(), db.Db = test_db.of_scene() {
+    _ = db.execute("alter table capability_set rename to held_up")
+    _ = db.execute(
+      "create view capability_set as select held_up.* from held_up, pg_advisory_xact_lock_shared(7)"
+    )
+  }
+
+  hold_lock(time)
+}
+
+fn hold_lock(time: Duration) {
+  with db.Pool = db.new_pool(), db.Db = test_db.of_scene() {
     // The pool would close a connection that it saw take this lock.
     _ = db.execute("create view take_lock as select pg_advisory_lock(7)::text")
     _ = db.execute("select * from take_lock")
@@ -264,5 +282,27 @@ test "however many technicians are searching, a device can register, and those w
     )
 
     expect technicians[0].get("/devices?search=slow").status() == 200
+  })
+}
+
+// The costliest searches take about 15 s alone, and several times that beside each other.
+test "a list that others slow down still gets its page, or 429 after its wait" {
+  path = each("/devices", "/pairings", "/feeds")
+  slowed_by = each(15s, 90s)
+  with_server(() => {
+    installer = set_up_venue()
+    _ = installer.post("/feeds", main.feed_body("Hall", 1, [(3, none)]))
+    technicians = List.filled_by(4, i => main.add_technician(installer, "technician{i}"))
+    alone = installer.get(path)
+    tasks.all(
+      () => hold_up_sets(slowed_by),
+      () => {
+        _ = tasks.sleep(1s)
+        replies = tasks.map_index(12, i => technicians[i % 4].get(path))
+        pages = replies.count(reply => reply.status() == 200 and reply.body == alone.body)
+        busy = replies.count(reply => reply.status() == 429 and reply.text_at("code") == "busy")
+        expect (pages, busy) == if slowed_by < 20s { (12, 0) } else { (8, 4) }
+      },
+    )
   })
 }

@@ -13,6 +13,7 @@ from concurrent.futures import ThreadPoolExecutor
 
 from venue import EACH_KIND, FEEDS, MODES, MONITORS_PER_FEED, PASSWORD, call, run_sql, running_server
 
+EVERY_LIST = ["/feeds?below=9000x9000", "/pairings?below=1x1", "/pairings", "/devices?sort=modes.width", "/searches"]
 TECHNICIANS = 4
 AT_ONCE_EACH = 3
 
@@ -63,6 +64,12 @@ def fill_venue():
         analyze device, capability_set, feed, feed_monitor""")
 
 
+def give_longest_clocks():
+    top = 2**63 - 1
+    modes = [{**mode, "pixel_clock_khz": top, "reduced_pixel_clock_khz": top} for mode in MODES]
+    run_sql(f"update capability_set set modes = '{json.dumps(modes)}', max_pixel_clock_khz = {top}")
+
+
 def add_technician(installer, name):
     account = {"name": name, "password": PASSWORD}
     call("POST", "/technicians", installer, account)
@@ -102,3 +109,5 @@ with running_server(DATABASE_URL=relay.url) as session:
 with running_server() as session:
     crowd = [add_technician(session, f"technician {n}") for n in range(TECHNICIANS)]
     check_crowd(crowd, ["/feeds"] * int(sys.argv[1] if len(sys.argv) > 1 else 36))
+    give_longest_clocks()
+    check_crowd(crowd, EVERY_LIST * 5)
