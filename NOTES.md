@@ -27,6 +27,7 @@
 14. An undo that succeeds gives back exactly what the feed had before its last replacement, all at once.
 15. An undo that's refused changes nothing, and no undo changes another feed.
 16. Once a new installer has been added, no earlier one can do anything that a technician can't.
+17. Within the venue's limits, a list never gets 500 because others are listing too.
 
 ## Other rules that a user would notice
 - Modes match by width, height and refresh alone, and exactly, so 59.94 Hz and 60 Hz are different.
@@ -65,8 +66,8 @@
   asked for, and looks at up to 100,000 pairings. A target with no refresh only compares areas.
 - Feeds are listed by id, from the sets as they are then. A page looks at up to 500 feeds.
 - Lists of devices, pairings and feeds take turns: each server works on 8 at once, and on 3 of one
-  technician's. One that has waited 20 s gets 429 `busy`. The 8 are half of the default `SQL_POOL`, so
-  don't lower that.
+  technician's. One that has waited 20 s gets 429 `busy`, and one that's unfinished after 2 minutes
+  gets 504. The 8 are half of the default `SQL_POOL`, so don't lower that.
 - A page has up to 1,000 pairings, or 100 devices, feeds or searches.
 - A venue has up to 2,000 sources, 2,000 monitors and 2,000 feeds, and a technician up to 1,000 saved
   searches. One feed more gets 409 `too_many_feeds`.

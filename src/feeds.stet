@@ -22,9 +22,7 @@ pub fn add_routes(edit router: http.Router<Text>) {
   router.change("PUT /feeds/:id", replace_feed)
   router.change("POST /feeds/:id/undo", undo)
   router.change("DELETE /feeds/:id", remove)
-
-  // In a large venue, a page takes longer to work out than a request is usually allowed.
-  router.with(http.Options { slow: :cut }, group => group.read("GET /feeds", list))
+  router.with(search.taking_turns, group => group.read("GET /feeds", list))
 }
 
 // ## Saving

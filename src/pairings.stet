@@ -15,9 +15,7 @@ import ./timing { Hertz, Mode, Pixels }
 
 pub fn add_routes(edit router: http.Router<Text>) {
   router.query("GET /pairings/:source_id/:monitor_id", show)
-
-  // In a large venue, a page takes longer to work out than a request is usually allowed.
-  router.with(http.Options { slow: :cut }, group => group.read("GET /pairings", list))
+  router.with(search.taking_turns, group => group.read("GET /pairings", list))
 }
 
 fn show(technician: Technician, edit tx: Tx, source_id: Int, monitor_id: Int) -> Pairing {

@@ -12,7 +12,9 @@ import ./access { Technician }
 import ./devices { Device }
 import ./timing { Hertz }
 
-pub fn add_routes(edit router: http.Router<Text>) { router.read("GET /devices", list_devices) }
+pub fn add_routes(edit router: http.Router<Text>) {
+  router.with(taking_turns, group => group.read("GET /devices", list_devices))
+}
 
 data Search is http.Query { filter: Text = "", search: Text? = none, sort: Text = "" }
 
@@ -27,6 +29,12 @@ fn list_devices(technician: Technician, wanted: Search, paging: owned.Wanted<100
 // Half of the 16 database connections are left for registrations and other quick requests.
 const max_at_once = 8
 const max_at_once_per_technician = 3
+
+// The limits for a route that calls `take_turn`, since turns already keep its work from crowding
+// out the rest. The time covers the wait, and then the costliest search beside seven like it. With
+// a `time_limit`, `cpu` isn't a total, but only limits each stretch between waits. `slow` wouldn't
+// do, as it doesn't cover reading the rows.
+pub const taking_turns: http.Options = http.Options { time_limit: 2m, cpu: 5s }
 
 // In a large venue a search can hold a connection for seconds, and a page of pairings holds tens of
 // megabytes. So begin the snapshot inside `work`, and a request that's waiting holds neither.

@@ -298,7 +298,7 @@ test "a list that others slow down still gets its page, or 429 after its wait" {
       () => hold_up_sets(slowed_by),
       () => {
         _ = tasks.sleep(1s)
-        replies = tasks.map_index(12, i => technicians[i % 4].get(path))
+        replies = tasks.map_index(12, i => technicians[i % 4].with_timeout(3m).get(path))
         pages = replies.count(reply => reply.status() == 200 and reply.body == alone.body)
         busy = replies.count(reply => reply.status() == 429 and reply.text_at("code") == "busy")
         expect (pages, busy) == if slowed_by < 20s { (12, 0) } else { (8, 4) }
