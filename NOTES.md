@@ -28,6 +28,7 @@
 15. An undo that's refused changes nothing, and no undo changes another feed.
 16. Once a new installer has been added, no earlier one can do anything that a technician can't.
 17. Within the venue's limits, a list never gets 500 because others are listing too.
+18. No list answers 200 while ignoring one of my query names.
 
 ## Other rules that a user would notice
 - Modes match by width, height and refresh alone, and exactly, so 59.94 Hz and 60 Hz are different.
@@ -68,6 +69,9 @@
 - Lists of devices, pairings and feeds take turns: each server works on 8 at once, and on 3 of one
   technician's. One that has waited 20 s gets 429 `busy`, and one that's unfinished after 2 minutes
   gets 504. The 8 are half of the default `SQL_POOL`, so don't lower that.
+- `GET /technicians` is a list too, and takes no query names, so any gets 400. A list's unknown name
+  is reported before a bad value, and an empty `limit` is a bad value. A value with no name, as in
+  `?=1`, gets 400 with no `field`.
 - A page has up to 1,000 pairings, or 100 devices, feeds or searches.
 - A venue has up to 2,000 sources, 2,000 monitors and 2,000 feeds, and a technician up to 1,000 saved
   searches. One feed more gets 409 `too_many_feeds`.

@@ -12,6 +12,7 @@ import ./devices { Kind }
 import ./feed { Feed, Output, Outputs, Plan, Sets }
 import ./negotiation { Kilohertz }
 import ./pairings
+import ./query_names { Only }
 import ./search
 import ./stored_sets { Registered }
 
@@ -250,6 +251,7 @@ data Survey is http.Query { below: Text? = none }
 fn list(
   technician: Technician,
   request: Request,
+  _: Only<Survey, owned.Wanted<100>>,
   wanted: Survey,
   paging: owned.Wanted<100>,
 ) -> Page<Feed> {

@@ -9,6 +9,7 @@ import server/verbs { Verbs }
 import ./access { Technician }
 import ./devices { Device, Kind }
 import ./pairing { Pairing, Position, Room, Side, Window }
+import ./query_names { Only }
 import ./search
 import ./stored_sets { Registered, registered }
 import ./timing { Hertz, Mode, Pixels }
@@ -51,6 +52,7 @@ data Survey is http.Query {
 fn list(
   technician: Technician,
   request: Request,
+  _: Only<Survey, owned.Wanted<1_000>>,
   wanted: Survey,
   paging: owned.Wanted<1_000>,
 ) -> Page<Pairing> {

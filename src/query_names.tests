@@ -23,6 +23,8 @@ test "a misspelt query name is refused, and an empty value for a known one isn't
       ("/feeds?source_filter=", "source_filter"),
       ("/devices?kind=source", "kind"),
       ("/searches?sort=name", "sort"),
+      ("/technicians?limit=1", "limit"),
+      ("/devices?limit=0&fitler=", "fitler"),
     ] {
       refused = installer.get(path)
       expect refused.status() == 400 and refused.text_at("field") == field
@@ -79,8 +81,12 @@ test "each list refuses the first name that it doesn't take" (seed: sim.Seed) {
         values: [Str] = if unknown is none { [""] } else { ["", "1", "!"] }
         pairs = names.map(name => draw_pair(edit rng, name, pick(edit rng, values)))
         reply = installer.get("{path}?{pairs.join("&")}")
-        if unknown is some(name) {
+        if unknown is some("") {
+          expect reply.status() == 400 and reply.body == `{"error":"this list takes no such name"}`
+        } else if unknown is some(name) {
           expect reply.status() == 400 and reply.text_at("field") == name
+        } else if names.has("limit") {
+          expect reply.status() == 400 and reply.text_at("field") == "limit"
         } else {
           expect reply.status() == 200 and reply.body == installer.get(path).body
         }

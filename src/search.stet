@@ -10,6 +10,7 @@ import server/slots
 import server/verbs { Verbs }
 import ./access { Technician }
 import ./devices { Device }
+import ./query_names { Only }
 import ./timing { Hertz }
 
 pub fn add_routes(edit router: http.Router<Text>) {
@@ -18,7 +19,12 @@ pub fn add_routes(edit router: http.Router<Text>) {
 
 data Search is http.Query { filter: Text = "", search: Text? = none, sort: Text = "" }
 
-fn list_devices(technician: Technician, wanted: Search, paging: owned.Wanted<100>) -> Page<Device> {
+fn list_devices(
+  technician: Technician,
+  _: Only<Search, owned.Wanted<100>>,
+  wanted: Search,
+  paging: owned.Wanted<100>,
+) -> Page<Device> {
   take_turn(() => db.snapshot(tx => {
     filter = combine(edit tx, technician, wanted.filter, wanted.search)
     query = matching(technician, filter, filters.parse_sort(wanted.sort))
