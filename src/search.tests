@@ -173,6 +173,64 @@ test "a filter is accepted just when its work grows no faster than the modes" (s
   })
 }
 
+// ## Kinds
+
+fn is_refused_for_its_kind(reply: Reply) -> Bool {
+  reply.status() == 400 and reply.text_at("error") == `kind must be "source" or "monitor"`
+}
+
+const filter_paths: [Str] = ["/devices?", "/pairings?source_", "/pairings?monitor_"]
+
+test "a misspelt kind is refused, and other tests of text aren't" {
+  with_server(() => {
+    installer = main.log_in("installer")
+    _ = main.set_up_lecture_hall(installer)
+    _ = main.save_search(installer, "mine", "id = 1")
+    for filter in [
+      `kind = "Monitor"`,
+      `kind != "monitors"`,
+      `id > 0 and not (kind in ("source", "screen"))`,
+    ] {
+      for path in filter_paths {
+        expect is_refused_for_its_kind(installer.get("{path}filter={filter.percent_encode()}"))
+      }
+
+      expect is_refused_for_its_kind(main.save_search(installer, "mine", filter))
+      expect listed(installer.get("/searches"), "filter") == ["id = 1"]
+    }
+
+    for filter in [`kind = "monitor"`, `kind contains "mon"`] {
+      expect listed(search_for(installer, filter), "name") == ["Wall", "Lectern"]
+    }
+
+    expect search_for(installer, `name = "Monitor"`).int_at("items.size") == 0
+    expect search_for(installer, `modes.kind = "x"`).text_at("error")
+      == "there's no field named kind"
+  })
+}
+
+test "a misspelt kind that an older build saved is refused when it's run, and can be put right" {
+  with_server(() => {
+    installer = main.log_in("installer")
+    _ = main.set_up_lecture_hall(installer)
+    filter = `kind = "screen"`
+    with db.Pool = db.new_pool(), db.Db = test_db.of_scene() {
+      for name in ["screens", "spare"] {
+        _ = db.execute("insert into saved_search select id, {name}, {filter} from st_member")
+      }
+    }
+
+    expect listed(installer.get("/searches"), "filter") == [filter, filter]
+    for path in filter_paths {
+      expect is_refused_for_its_kind(installer.get("{path}search=screens"))
+    }
+
+    expect installer.delete("/searches/spare").status() == 204
+    expect main.save_search(installer, "screens", `kind = "monitor"`).status() == 204
+    expect listed(installer.get("/devices?search=screens"), "name") == ["Wall", "Lectern"]
+  })
+}
+
 // ## Sharing the database
 
 // Statements take none of a scene's time, so a lock stands in for a slow one: for this long, a
