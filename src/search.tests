@@ -231,6 +231,69 @@ test "a misspelt kind that an older build saved is refused when it's run, and ca
   })
 }
 
+// A filter's text, and whether it matches `kind` exactly against a text that no device can have.
+data KindTest { text: Text, is_misspelt: Bool }
+
+// `device` is what reaches the device's own fields from here.
+fn draw_text_test(edit rng: Rng, device: Str) -> KindTest {
+  texts: [Str] = ["source", "monitor", "source", "monitor", "Monitor", "sources", " source", ""]
+  field = drawn.pick(edit rng, ["kind", "kind", "`kind`", "name"])
+  operator = drawn.pick(edit rng, ["=", "!=", "in", "not in", "<", ">=", "contains", "like"])
+  is_list = operator is "in" | "not in"
+  values =
+    List.filled_by(if is_list { rng.between(1, 3) } else { 1 }, _ => drawn.pick(edit rng, texts))
+  written = values.map(value => json.quote(value)).join(", ")
+  text = if is_list {
+    "{device}{field} {operator} ({written})"
+  } else if rng.chance(0.3) {
+    "{written} {operator} {device}{field}"
+  } else {
+    "{device}{field} {operator} {written}"
+  }
+
+  is_exact = is_list or operator is "=" | "!="
+  is_misspelt =
+    field != "name" and is_exact and values.any(value => value is not "source" | "monitor")
+  KindTest { text, is_misspelt }
+}
+
+fn draw_kind_test(edit rng: Rng, depth: Int, device: Str = "") -> KindTest {
+  if depth == 0 {
+    if rng.chance(0.8) { return draw_text_test(edit rng, device) }
+    other = drawn.pick(edit rng, ["= null", "!= null", "= {device}name"])
+    return KindTest { text: "{device}kind {other}", is_misspelt: false }
+  }
+
+  form = drawn.pick(edit rng, ["any", "not", "and", "or"])
+  if form == "any" and device.is_empty() {
+    inner = draw_kind_test(edit rng, depth - 1, "^")
+    return KindTest { ..inner, text: "modes.any({inner.text})" }
+  }
+
+  a = draw_kind_test(edit rng, depth - 1, device)
+  if form is "any" | "not" { return KindTest { ..a, text: "not ({a.text})" } }
+  b = draw_kind_test(edit rng, depth - 1, device)
+  KindTest { text: "({a.text}) {form} ({b.text})", is_misspelt: a.is_misspelt or b.is_misspelt }
+}
+
+test "a filter is refused just when it has a kind that doesn't exist, anywhere" (seed: sim.Seed) {
+  set_time_limit(2m)
+  with_server(() => {
+    var rng = random.new(seed)
+    installer = main.log_in("installer")
+    for _ in 0..15 {
+      filter = draw_kind_test(edit rng, rng.below(4))
+      runs = filter_paths.map(path => installer.get("{path}filter={filter.text.percent_encode()}"))
+      saving = main.save_search(installer, "drawn", filter.text)
+      if filter.is_misspelt {
+        expect (runs + [saving]).all(reply => is_refused_for_its_kind(reply))
+      } else {
+        expect runs.all(reply => reply.status() == 200) and saving.status() == 204
+      }
+    }
+  })
+}
+
 // ## Sharing the database
 
 // Statements take none of a scene's time, so a lock stands in for a slow one: for this long, a
