@@ -94,6 +94,8 @@
   neither it nor a part of it between slashes can be `.` or `..`.
 - A filter is checked when it's saved, and can then have up to 4,000 characters. A search may mention
   `modes` up to 20 times. If a request has both a filter and a saved search, a device has to pass both.
+- A search that an older build saved with a misspelt `kind` is listed, and can be replaced or deleted,
+  but gets 400 when it's run. Other tests of `kind`, such as `contains` and `<`, take any text.
 - A filter can't compare one mode with another, so `modes.width < modes.height` gets 400, and so does
   `modes` inside `modes.any(…)`. `modes.any(width < height)` tests each mode by itself.
 - A sort puts a missing value after any other, or before if it's descending. By a field of `modes`,

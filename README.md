@@ -94,7 +94,7 @@ That restores its name, source, monitors and ceilings. A second undo brings the 
 
 **Pages.** Lists of pairings, feeds, devices and searches take a `limit`, and return `items` and a `next` to send as `after`. Go on until there's no `next`, because a page of pairings or feeds may be short or empty before the end. A query name that a list doesn't take gets 400, even with an empty value, and the reply's `field` is the first such name.
 
-**Filters** compare `id`, `name`, `kind`, `max_pixel_clock_khz`, `accepts_reduced_blanking` and `registered_at`, by `=`, `!=`, `<`, `<=`, `>`, `>=`, `in` and `contains`, joined by `and`, `or` and `not`. `modes.any(width >= 3840 and height >= 2160 and refresh_hz >= 60)` asks for one mode that meets all three.
+**Filters** compare `id`, `name`, `kind`, `max_pixel_clock_khz`, `accepts_reduced_blanking` and `registered_at`, by `=`, `!=`, `<`, `<=`, `>`, `>=`, `in` and `contains`, joined by `and`, `or` and `not`. `modes.any(width >= 3840 and height >= 2160 and refresh_hz >= 60)` asks for one mode that meets all three. Testing `kind` by `=`, `!=` or `in` against any text but `source` or `monitor` gets 400.
 
 ## What's proved, and what's tested
 The proofs are about what the program works out from the data that it has read, and which calls it makes. Reading a request, including its `below` target, writing the reply, and all that the SQL and the server library do are only tested.
@@ -154,6 +154,7 @@ Only tested:
 - That only the newest installer has an installer's powers. Drawn starts are compared with a plain model, and starts race with each other and with an open request, and meet crashes (src/installer.tests).
 - Who may call each route (src/access.tests), and that no reply to another technician depends on a saved search (src/saved_searches.tests). A device's key is tried on every other route that needs a caller (src/registration.tests).
 - Searches, sorts and their pages, and the pairings and feeds that the routes return. They're compared with plain answers on drawn venues of up to 14 devices, and the edges of a request's 100,000 pairings are tried on one venue of 1,400, and those of its 500 feeds on one with 2,000 feeds.
+- That a filter is refused just when it has a misspelt `kind`, which is tried on drawn filters (src/search.tests).
 - That each list refuses the query names that it doesn't take, and reads the others (src/query_names.tests).
 - That taking turns leaves room for other requests, and that a filter whose cost multiplies is refused (src/search.tests).
 - That a list gets the page that it gets alone, or 429 `busy` after its wait, while others are listing too. Twelve callers at once try that on slowed lists (src/search.tests), and in the largest venue (test/crowded_lists.py).

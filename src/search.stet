@@ -1,6 +1,6 @@
 // Technicians search the devices by their capabilities, with a filter that runs as SQL.
 import error
-import filters { Filter, Sort }
+import filters { Filter, Sort, Value }
 import sql { Row }
 import server/db { Page, Tx }
 import server/db_query
@@ -9,7 +9,7 @@ import server/owned
 import server/slots
 import server/verbs { Verbs }
 import ./access { Technician }
-import ./devices { Device }
+import ./devices { Device, Kind }
 import ./query_names { Only }
 import ./timing { Hertz }
 
@@ -72,6 +72,7 @@ const limits = db_query.Limits { max_relations: 20 }
 
 // Fails with 400 if the filter or the order doesn't fit a device's fields, or would cost too much.
 pub fn matching(technician: Technician, filter: Filter, sort: [Sort] = []) -> db_query.Query {
+  if has_unknown_kind(filter) { fail error.bad_request(`kind must be "source" or "monitor"`) }
   query = db_query.build("devices", filter, sort, name => table_for(technician, name), limits)
   if relation_depth(filter) > 1 {
     fail error.bad_request(
@@ -81,6 +82,26 @@ pub fn matching(technician: Technician, filter: Filter, sort: [Sort] = []) -> db
 
   query
 }
+
+// Such a test would quietly pass no device, or every one. `depth` is how many relations it's
+// inside.
+fn has_unknown_kind(filter: Filter, depth: Size = 0) -> Bool {
+  kind = filters.Name { text: "kind", levels_up: depth }
+  match filter {
+    :all_of(parts) | :any_of(parts) | :none_of(parts) => {
+      parts.any(each => has_unknown_kind(each, depth))
+    }
+    :exists(_, inner) => has_unknown_kind(inner, depth + 1)
+    :compare(:field(name), :equal, :value(value))
+        | :compare(:value(value), :equal, :field(name)) => {
+      name == kind and is_unknown_kind(value)
+    }
+    :one_of(:field(name), values) => name == kind and values.any(value => is_unknown_kind(value))
+    :compare(_, _, _) | :one_of(_, _) | :is_null(_) => false
+  }
+}
+
+fn is_unknown_kind(value: Value) -> Bool { value is :text(text) and Kind.from_name(text) is none }
 
 // A mention of `modes` inside another is run again for each mode, so their costs multiply.
 fn relation_depth(filter: Filter) -> Int {
