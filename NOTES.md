@@ -53,6 +53,9 @@
 - A set has up to 256 modes, and may have none. One that's refused leaves the last in place.
 - Registrations have no rate limit, since a device's newest set must never be turned away for coming
   too soon. Each one with a new `idempotency-key` keeps about 600 bytes for a day.
+- For a day after a device first uses an `idempotency-key`, the same request under it stores nothing,
+  even if another set has come between. It gets 204 with `x-already-done: 1`, which a stored set's reply
+  lacks. So each new registration needs a new key or none, and never one made from the set.
 - A device that hasn't registered is in no list of pairings, and asking about its pairing gets 409
   `not_registered`. The filter `registered_at = null` finds such devices.
 - Only the installer hands out keys, since whoever can get a device's key can replace its set.

@@ -41,6 +41,11 @@ Devices, sets, feeds and device keys stay as they are throughout, and so do the 
 
 **A start that adds nobody changes nothing.** Old settings can't bring an installer back, and a new `INSTALLER_PASSWORD` alone does nothing. An installer who knows their password changes it with `POST /password`.
 
+## Registering again
+A device may send an `idempotency-key` with `PUT /capabilities`, so that a late retry can't undo a newer set. **Each new registration needs a new key or none, and never one made from the set,** such as its hash. Send a key again only to retry that same registration.
+
+For a day after a key's first use, the same request under it is a repeat, and **a repeat stores nothing.** So if a device registers set A, then B, and then A with the first key again, its pairings still go by B. The server can't tell that from a late retry. A repeat gets 204 too, and differs only in having the header `x-already-done: 1`. A different set under a used key gets 409 `key_reused`. After the day, the key counts as new.
+
 ## Pixel clocks
 Unless a device gives a mode's clock, it's calculated from CTA-861 or VESA CVT, and **that's only an estimate.** Against VESA's DMT timings, ours are from 21% too low to 4% too high, and against other timings they can be higher still. 1600x900 at 60 Hz with reduced blanking is reckoned at 97,750 kHz where DMT has 108,000, so it may be agreed when it won't fit. 2560x1080 at 60 Hz is reckoned at 230,000, which is 16% too high for a monitor that runs it at 198,000, so it may be passed over.
 
@@ -148,6 +153,7 @@ These rely on src/access.stet to give out no other way to write a set. Each writ
 Only tested:
 - The calculated clocks that the proofs rely on. They're compared with well-known CVT and CTA-861 figures, with CVT modes that Linux lists, and with CVT's formulas for both blankings, but not with real hardware or the standards' own text.
 - That the SQL replaces the right set, and all of it at once. Registrations race with reads, revocations and removals, and meet crashes and lost replies (src/registration.tests).
+- That a repeat of a registration stores nothing for a day, and says so (src/registration.tests).
 - That no feed names a removed device, which the database's foreign keys also enforce, and that a feed is replaced all at once. Feeds race with removals and with each other, and meet crashes and lost replies (src/feeds.tests).
 - That an undo gives back exactly the earlier patch, all at once, and changes no other feed, and that one that's refused changes nothing. Drawn steps are compared with a plain model, and undos race with each other, replacements, removals and new feeds, and meet crashes and lost replies (src/undo.tests).
 - That a database from before given clocks and feeds keeps its devices, keys and answers, and that a feed which an older build saved or replaced has nothing to undo (src/database.tests).
