@@ -1,10 +1,8 @@
 # Notes
 
 ## Open questions about the spec
-- What should an undo do if a device of the earlier patch has since been removed? The ticket doesn't
-  say. Putting the patch back would break rule 13, and putting back part of it would break rule 14. So
-  the undo is refused, with 409 `device_removed`. The other way is to refuse to remove such a device,
-  but that would change what `DELETE /devices/:id` does today.
+- Should `GET /technicians` refuse query names? The ticket's fault names four other lists, but its rule
+  (18 below) covers every list. So it does, and as it takes no names, even `?limit=1` gets 400.
 
 ## What must always hold
 1. The mode I'm told is one that both devices offer, and the pair's clock for it is within both ceilings.
@@ -72,9 +70,8 @@
 - Lists of devices, pairings and feeds take turns: each server works on 8 at once, and on 3 of one
   technician's. One that has waited 20 s gets 429 `busy`, and one that's unfinished after 2 minutes
   gets 504. The 8 are half of the default `SQL_POOL`, so don't lower that.
-- `GET /technicians` is a list too, and takes no query names, so any gets 400. A list's unknown name
-  is reported before a bad value, and an empty `limit` is a bad value. A value with no name, as in
-  `?=1`, gets 400 with no `field`.
+- A list's unknown query name is reported before a bad value, and an empty `limit` is a bad value.
+  A value with no name, as in `?=1`, gets 400 with no `field`.
 - A page has up to 1,000 pairings, or 100 devices, feeds or searches.
 - A venue has up to 2,000 sources, 2,000 monitors and 2,000 feeds, and a technician up to 1,000 saved
   searches. One feed more gets 409 `too_many_feeds`.
@@ -88,8 +85,9 @@
   `already_done` if it has been removed.
 - A feed remembers one earlier patch, which goes when the feed is removed. An undo counts as a
   replacement. One that's refused, or that saves just what the feed has, doesn't.
-- An earlier patch reserves neither its name nor its devices. An undo gets 409 `device_removed` if one
-  of them is gone, even if a new device has its name, and otherwise `name_taken` if the name is in use.
+- An earlier patch reserves neither its name nor its devices, so a device that's only there can be
+  removed. An undo then gets 409 `device_removed`, even if a new device has its name. Otherwise it gets
+  `name_taken` if the patch's name is in use.
 - A feed that was last replaced by a build without undo gets 409 `nothing_to_undo`, even if that build
   ran beside this one or after it.
 - A repeat of an undo under the same `idempotency-key` gets 204, and doesn't undo again.
