@@ -10,3 +10,6 @@ limits src/main.stet
   only src/registration may use src/access.own_device
   only src/device_keys may use api_keys_sql.device_key_rights
   nobody may use db.unchecked
+
+  // Replacing the installer changes roles with no caller to permit it.
+  only src/accounts may use members.allowed_by_app, members_sql.member_names
