@@ -34,7 +34,7 @@ The other `reason` is `nothing_in_common`.
 ## Replacing the installer
 If the installer has left or lost the password:
 1. Restart with an `INSTALLER_NAME` that no earlier start has used and no technician has, and an `INSTALLER_PASSWORD` for it. That adds the new installer, and at the same moment makes every earlier one a technician, even in sessions that are already open.
-2. Log in under the new name, to be sure that it worked. If the name is taken or the password is refused, the server logs a warning and goes on with the installer that it had.
+2. Log in under the new name, to be sure that it worked. If a technician has the name or the password is refused, the server logs a warning and goes on with the installer that it had.
 3. Find the earlier installer in `GET /technicians`, and remove them with `DELETE /technicians/:id` if they should have no access.
 
 Devices, sets, feeds and device keys stay as they are throughout, and so do the technicians. So if the earlier installer may have kept a device's key, issue a new one.
@@ -160,7 +160,7 @@ Only tested:
 - That only the newest installer has an installer's powers. Drawn starts are compared with a plain model, and starts race with each other and with an open request, and meet crashes (src/installer.tests).
 - Who may call each route (src/access.tests), and that no reply to another technician depends on a saved search (src/saved_searches.tests). A device's key is tried on every other route that needs a caller (src/registration.tests).
 - Searches, sorts and their pages, and the pairings and feeds that the routes return. They're compared with plain answers on drawn venues of up to 14 devices, and the edges of a request's 100,000 pairings are tried on one venue of 1,400, and those of its 500 feeds on one with 2,000 feeds.
-- That a filter is refused just when it has a misspelt `kind`, which is tried on drawn filters (src/search.tests).
+- That a misspelt `kind` is refused anywhere in a filter, and that other tests of `kind` aren't, which is tried on drawn filters (src/search.tests).
 - That each list refuses the query names that it doesn't take, and reads the others (src/query_names.tests).
 - That taking turns leaves room for other requests, and that a filter whose cost multiplies is refused (src/search.tests).
 - That a list gets the page that it gets alone, or 429 `busy` after its wait, while others are listing too. Twelve callers at once try that on slowed lists (src/search.tests), and in the largest venue (test/crowded_lists.py).
