@@ -112,6 +112,20 @@ test "a feed to one monitor is their pairing, until a cable or the splitter hold
   })
 }
 
+test "a feed falls back to standard blanking if its cable only carries that" {
+  with_server(() => {
+    Venue { installer, stage, wall, .. } = set_up()
+    for device in [stage, wall] { _ = register(device, ["320x240@60"], 600_000, true) }
+    for (khz, expected) in [
+      (7_250, "320x240@60 reduced 7250"),
+      (7_249, "320x240@60 standard 6000"),
+    ] {
+      body = feed_body("Cable {khz}", stage_id, [(wall_id, khz)])
+      expect summary(add_feed(installer, body)) == expected
+    }
+  })
+}
+
 test "a feed with no mode says why, and names the lowest ceiling at each end" {
   with_server(() => {
     Venue { installer, lectern, .. } = set_up()
@@ -252,6 +266,22 @@ test "the refusal names a feed that has the device, whatever its name" {
       id = add_feed(installer, plain_feed(name, [lectern_id])).int_at("id")
       expect installer.delete("/devices/{lectern_id}").text_at("error").contains(name)
       _ = installer.delete("/feeds/{id}")
+    }
+  })
+}
+
+test "the refusal names the feed that was made first, though it got the device last" {
+  with_server(() => {
+    installer = main.log_in("installer")
+    _ = main.set_up_lecture_hall(installer)
+    _ = add_feed(installer, feed_body("Zoo", 1, [(3, none)]))
+    _ = add_feed(installer, feed_body("Atrium", 1, [(2, none)]))
+    expect installer.put("/feeds/1", feed_body("Zoo", 1, [(2, none)])).status() == 204
+    for (feed_id, name) in [(1, "Zoo"), (2, "Atrium")] {
+      refused = installer.delete("/devices/2")
+      expect refused.status() == 409 and refused.text_at("code") == "in_feed"
+      expect refused.text_at("error") == `the device is in the feed "` + name + `"`
+      expect installer.delete("/feeds/{feed_id}").status() == 204
     }
   })
 }
@@ -398,6 +428,22 @@ test "a replacement that's refused leaves the feed as it was" {
     taken = installer.put("/feeds/1", plain_feed("Side", [wall_id]))
     expect taken.status() == 409 and taken.text_at("code") == "name_taken"
     expect installer.get("/feeds/1").body == hall.body
+  })
+}
+
+test "an unknown feed is reported first, then its devices in order, and then its name" {
+  with_server(() => {
+    installer = main.log_in("installer")
+    _ = main.set_up_lecture_hall(installer)
+    _ = add_feed(installer, feed_body("Atrium", 1, [(2, none)]))
+    backwards = feed_body("Atrium", 2, [(1, none)])
+    expect installer.put("/feeds/2", backwards).status() == 404
+
+    repeated = feed_body("Atrium", 1, [(2, none), (2, none), (1, none)])
+    for (body, field) in [(backwards, "source_id"), (repeated, "monitors[1].monitor_id")] {
+      refused = installer.post("/feeds", body)
+      expect refused.status() == 400 and refused.text_at("field") == field
+    }
   })
 }
 

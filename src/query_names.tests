@@ -34,6 +34,18 @@ test "a misspelt query name is refused, and an empty value for a known one isn't
   })
 }
 
+test "a bad limit is reported before a bad target, and that before a bad `after`" {
+  with_server(() => {
+    installer = log_in("installer")
+    for path in ["/pairings", "/feeds"] {
+      for (query, field) in [("after=x&below=4K&limit=0", "limit"), ("after=x&below=4K", "below")] {
+        refused = installer.get("{path}?{query}")
+        expect refused.status() == 400 and refused.text_at("field") == field
+      }
+    }
+  })
+}
+
 // The names that README.md gives for each list.
 const lists: [(Str, Str)] = [
   ("/pairings", "below source_filter source_search monitor_filter monitor_search limit after"),

@@ -45,6 +45,18 @@ test "a search's name may have a slash, and other characters that are escaped in
   })
 }
 
+test "a saved filter may have 4,000 characters, however many bytes they take" {
+  with_server(() => {
+    installer = log_in("installer")
+    _ = main.set_up_lecture_hall(installer)
+    expect save_search(installer, "long", `name = "` + "é".repeat(3_991) + `"`).status() == 204
+    expect installer.get("/devices?search=long").body == `{"items":[]}`
+
+    refused = save_search(installer, "long", `name = "` + "é".repeat(3_992) + `"`)
+    expect refused.status() == 400 and refused.text_at("field") == "filter"
+  })
+}
+
 test "a technician's searches are their own, and go when they do" {
   with_server(() => {
     installer = log_in("installer")

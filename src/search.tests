@@ -13,6 +13,8 @@ fn search_for(client: TestClient, filter: Str) -> Reply {
   client.get("/devices?filter={filter.percent_encode()}")
 }
 
+fn mentions_of_modes(count: Size) -> Text { List.filled(count, "modes.any()").join(" or ") }
+
 test "devices are found by their ceiling, their blanking and their modes" {
   with_server(() => {
     ann = main.add_technician(set_up_venue(), "ann")
@@ -33,6 +35,18 @@ test "devices are found by their ceiling, their blanking and their modes" {
   })
 }
 
+test "two tests of the modes may be met by different ones, unless they're in one `any`" {
+  with_server(() => {
+    installer = main.log_in("installer")
+    _ = main.set_up_lecture_hall(installer)
+    wall = main.with_key(main.request_key(installer, 2))
+    _ = wall.put("/capabilities", main.capabilities(["3840x2160@30", "1920x1080@120"], 600_000))
+    apart = search_for(installer, "modes.width >= 3840 and modes.refresh_hz >= 120")
+    together = search_for(installer, "modes.any(width >= 3840 and refresh_hz >= 120)")
+    expect listed(apart, "name") == ["Wall"] and listed(together, "name").is_empty()
+  })
+}
+
 test "a filter that makes no sense is refused" {
   with_server(() => {
     installer = main.log_in("installer")
@@ -46,8 +60,8 @@ test "a filter that makes no sense is refused" {
       expect search_for(installer, filter).status() == 400
     }
 
-    expect search_for(installer, List.filled(20, "modes.any()").join(" or ")).status() == 200
-    expect search_for(installer, List.filled(21, "modes.any()").join(" or ")).status() == 400
+    expect search_for(installer, mentions_of_modes(20)).status() == 200
+    expect search_for(installer, mentions_of_modes(21)).status() == 400
     expect installer.get("/devices?sort=colour").status() == 400
   })
 }
@@ -75,6 +89,36 @@ test "results are sorted and paged" {
     last = installer.get("{path}&after={first.text_at("next")}")
     expect listed(last, "name") == ["Stage", "Spare"] and not last.body.contains("next")
     expect listed(installer.get("/devices?sort=modes.height&limit=1"), "name") == ["Laptop"]
+  })
+}
+
+test "a device that moves behind a sorted page is on no page, until the list is started again" {
+  with_server(() => {
+    installer = main.log_in("installer")
+    _ = main.set_up_lecture_hall(installer)
+    path = "/devices?sort=max_pixel_clock_khz"
+    first = installer.get("{path}&limit=1")
+    expect listed(first, "name") == ["Lectern"]
+
+    wall = main.with_key(main.request_key(installer, 2))
+    _ = wall.put("/capabilities", main.capabilities(["3840x2160@60", "1920x1080@60"], 100_000))
+    last = installer.get("{path}&limit=1&after={first.text_at("next")}")
+    expect listed(last, "name") == ["Stage"] and not last.body.contains("next")
+    expect listed(installer.get(path), "name") == ["Wall", "Lectern", "Stage"]
+  })
+}
+
+test "a sort by the modes counts as one of the 20 mentions" {
+  with_server(() => {
+    installer = main.log_in("installer")
+    _ = main.set_up_lecture_hall(installer)
+    twenty = "/devices?filter={mentions_of_modes(20).percent_encode()}"
+    expect listed(installer.get("{twenty}&sort=name"), "name") == ["Lectern", "Stage", "Wall"]
+    expect installer.get("{twenty}&sort=modes.width").status() == 400
+
+    nineteen = "/devices?filter={mentions_of_modes(19).percent_encode()}"
+    expect listed(installer.get("{nineteen}&sort=modes.width"), "name")
+      == ["Stage", "Lectern", "Wall"]
   })
 }
 
@@ -206,6 +250,15 @@ test "a misspelt kind is refused, and other tests of text aren't" {
     expect search_for(installer, `name = "Monitor"`).int_at("items.size") == 0
     expect search_for(installer, `modes.kind = "x"`).text_at("error")
       == "there's no field named kind"
+  })
+}
+
+test "a misspelt kind is reported before an unknown field, and that before comparing two modes" {
+  with_server(() => {
+    installer = main.log_in("installer")
+    expect is_refused_for_its_kind(search_for(installer, `colour = 1 and kind = "screen"`))
+    expect search_for(installer, "modes.width < modes.depth").text_at("error")
+      == "there's no field named depth"
   })
 }
 
