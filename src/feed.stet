@@ -2,6 +2,7 @@
 must not panic
 
 import json { Json }
+import sql { Row }
 import ./negotiation { Capabilities, Kilohertz, Mismatch, Signal }
 import ./splitter { Branch, Run }
 import ./timing { Mode }
@@ -13,18 +14,23 @@ pub const max_monitors = 64
 
 pub type Outputs = List<Output> where 1 <= it.size <= max_monitors, "must have 1 to 64 monitors"
 
-// A feed as it's saved. Its own ceiling is the splitter's.
-pub data Plan {
-  id: Int,
-  name: Text,
+// The database would refuse a NUL too, but without naming the field.
+pub type Name = Text where 1 <= it.char_count() <= 100, not it.contains("\0"), "can't have a NUL"
+
+// All that the installer says about a feed, as it's sent, stored and put back by an undo. Its own
+// ceiling is the splitter's.
+pub data Patch is Json, Row {
+  name: Name,
   source_id: Int,
-  max_pixel_clock_khz: Kilohertz?,
-  monitors: Outputs,
+  max_pixel_clock_khz: Kilohertz? = none,
+  monitors: json.AsText<Outputs>,
 }
 
-pub fn Plan.device_ids(self) -> List<Int> {
-  [@source_id] + @monitors.map(output => output.monitor_id)
+pub fn Patch.device_ids(self) -> List<Int> {
+  [@source_id] + @monitors.value.map(output => output.monitor_id)
 }
+
+pub data Feed is Row { id: Int, patch: Patch }
 
 // Capability sets by device id. A device that hasn't registered has none.
 pub type Sets = Map<Int, Frozen<Capabilities>>
@@ -38,7 +44,7 @@ pub Outcome is Json { tag = :member("outcome") }
 pub data ShownOutput { monitor_id: Int, max_pixel_clock_khz: Kilohertz?, alone: Outcome }
 pub ShownOutput is Json { writes_null = true }
 
-pub data Feed {
+pub data ShownFeed {
   id: Int,
   name: Text,
   source_id: Int,
@@ -47,35 +53,39 @@ pub data Feed {
   result: Outcome,
 }
 
-pub Feed is Json { writes_null = true }
+pub ShownFeed is Json { writes_null = true }
 
-pub fn Plan.show(self, sets: Sets) -> Feed {
-  claim result.id == @id and result.result == @outcome(@monitors, sets)
-  claim result.monitors.size == @monitors.size and every i, output in @monitors {
-    result.monitors[i].monitor_id == output.monitor_id
-      and result.monitors[i].alone == @outcome([output], sets)
-  }
+pub fn Feed.show(self, sets: Sets) -> ShownFeed {
+  claim result.id == @id and result.result == @patch.outcome(@patch.monitors.value, sets)
+  claim result.monitors.size == @patch.monitors.value.size
+    and every i, output in @patch.monitors.value {
+      result.monitors[i].monitor_id == output.monitor_id
+        and result.monitors[i].alone == @patch.outcome([output], sets)
+    }
 
-  Feed {
+  Patch { name, source_id, max_pixel_clock_khz, monitors } = @patch
+  ShownFeed {
     id: @id,
-    name: @name,
-    source_id: @source_id,
-    max_pixel_clock_khz: @max_pixel_clock_khz,
-    monitors: @monitors.map(output => ShownOutput {
+    name,
+    source_id,
+    max_pixel_clock_khz,
+    monitors: monitors.value.map(output => ShownOutput {
       monitor_id: output.monitor_id,
       max_pixel_clock_khz: output.max_pixel_clock_khz,
-      alone: @outcome([output], sets),
+      alone: @patch.outcome([output], sets),
     }),
-    result: @outcome(@monitors, sets),
+    result: @outcome(sets),
   }
 }
+
+fn Feed.outcome(self, sets: Sets) -> Outcome { @patch.outcome(@patch.monitors.value, sets) }
 
 spec fn is_missing(id: Int, source_id: Int, outputs: [Output], sets: Sets) -> Bool {
   not sets.has(id) and (id == source_id or any output in outputs { output.monitor_id == id })
 }
 
 // The result if the feed's source and splitter had just these outputs.
-fn Plan.outcome(self, outputs: Outputs, sets: Sets) -> Outcome {
+fn Patch.outcome(self, outputs: Outputs, sets: Sets) -> Outcome {
   claim match result {
     :agreed(signal) =>
       @run(outputs, sets) is some(run) and splitter.negotiate(run) == :agreed(signal)
@@ -100,7 +110,7 @@ fn Plan.outcome(self, outputs: Outputs, sets: Sets) -> Outcome {
 }
 
 // Returns none if any of the devices hasn't registered.
-fn Plan.run(self, outputs: Outputs, sets: Sets) -> Run? {
+fn Patch.run(self, outputs: Outputs, sets: Sets) -> Run? {
   claim (result is not none)
     == (sets.has(@source_id) and every output in outputs { sets.has(output.monitor_id) })
 
@@ -141,11 +151,11 @@ fn Outcome.is_below(self, target: Mode) -> Bool {
 }
 
 // `next` is the id of the last feed that was looked at, or none if there are no more.
-pub data Page { items: List<Feed>, next: Int? }
+pub data Page { items: List<ShownFeed>, next: Int? }
 
-spec fn ids_rise(plans: [Plan]) -> Bool {
-  every j in 0..plans.size {
-    every i in 0..j { plans[i].id < plans[j].id }
+spec fn ids_rise(feeds: [Feed]) -> Bool {
+  every j in 0..feeds.size {
+    every i in 0..j { feeds[i].id < feeds[j].id }
   }
 }
 
@@ -153,47 +163,47 @@ spec fn is_wanted(result: Outcome, target: Mode?) -> Bool {
   if target is some(mode) { result.is_below(mode) }
 }
 
-// Looks at up to `room` of the plans, for the first `limit` that are below the target if there is
+// Looks at up to `room` of the feeds, for the first `limit` that are below the target if there is
 // one.
-pub fn page(plans: [Plan], sets: Sets, target: Mode?, room: Size, limit: Size) -> Page {
+pub fn page(feeds: [Feed], sets: Sets, target: Mode?, room: Size, limit: Size) -> Page {
   require room >= 1, limit >= 1
   claim result.items.size <= limit
 
   // It has just the wanted feeds up to `next`, in order and once each.
   claim every listed in result.items {
-    is_wanted(listed.result, target) and any plan in plans { listed == plan.show(sets) }
+    is_wanted(listed.result, target) and any feed in feeds { listed == feed.show(sets) }
   }
 
-  claim if ids_rise(plans) {
+  claim if ids_rise(feeds) {
     (every j in 0..result.items.size {
       every i in 0..j { result.items[i].id < result.items[j].id }
     })
       and (every listed in result.items {
         if result.next is some(last) { listed.id <= last }
       })
-      and every plan in plans {
-        if is_wanted(plan.outcome(plan.monitors, sets), target)
-            and (if result.next is some(last) { plan.id <= last }) {
-          any listed in result.items { listed.id == plan.id }
+      and every feed in feeds {
+        if is_wanted(feed.outcome(sets), target)
+            and (if result.next is some(last) { feed.id <= last }) {
+          any listed in result.items { listed.id == feed.id }
         }
       }
   }
 
-  // It only stops when it's full or out of room, and says so if any plan is past its room.
+  // It only stops when it's full or out of room, and says so if any feed is past its room.
   claim if result.next is some(last) {
     (result.items.size == limit and last == result.items[limit - 1].id)
-      or (plans.size > room and last == plans[room - 1].id)
+      or (feeds.size > room and last == feeds[room - 1].id)
   }
 
-  claim if plans.size > room {
-    any i in 0..room { result.next == plans[i].id }
+  claim if feeds.size > room {
+    any i in 0..room { result.next == feeds[i].id }
   }
 
-  var items = List<Feed>()
-  for i, plan in plans {
-    if i == room or items.size == limit { return Page { items, next: plans[i - 1].id } }
-    if target is some(mode) and not plan.outcome(plan.monitors, sets).is_below(mode) { continue }
-    items.push(plan.show(sets))
+  var items = List<ShownFeed>()
+  for i, feed in feeds {
+    if i == room or items.size == limit { return Page { items, next: feeds[i - 1].id } }
+    if target is some(mode) and not feed.outcome(sets).is_below(mode) { continue }
+    items.push(feed.show(sets))
   }
 
   Page { items, next: none }

@@ -1,8 +1,8 @@
 import ./negotiation { offering }
 import ./timing { mode }
 
-fn plan(source_id: Int, monitors: Outputs) -> Plan {
-  Plan { id: 1, name: "Hall", source_id, max_pixel_clock_khz: none, monitors }
+fn feed_of(source_id: Int, monitors: Outputs) -> Feed {
+  Feed { id: 1, patch: Patch { name: "Hall", source_id, monitors: json.AsText(monitors) } }
 }
 
 fn sets_of(ids: [Int]) -> Sets {
@@ -10,7 +10,8 @@ fn sets_of(ids: [Int]) -> Sets {
 }
 
 test "a feed shows what was saved, with a result for each monitor and for them all" {
-  hall = plan(1, [Output { monitor_id: 3 }, Output { monitor_id: 2, max_pixel_clock_khz: 100_000 }])
+  hall =
+    feed_of(1, [Output { monitor_id: 3 }, Output { monitor_id: 2, max_pixel_clock_khz: 100_000 }])
   too_slow = `{"outcome":"no_mode","reason":"over_ceiling",`
     + `"source_max_pixel_clock_khz":165000,"monitor_max_pixel_clock_khz":100000}`
   expect json.encode(hall.show(sets_of([1, 2, 3])))
@@ -28,7 +29,7 @@ test "a feed shows what was saved, with a result for each monitor and for them a
 fn waiting_for(device_ids: List<Int>) -> Outcome { :not_registered(Unregistered { device_ids }) }
 
 test "the devices that haven't registered are named in order, the source among them" {
-  hall = plan(5, [Output { monitor_id: 9 }, Output { monitor_id: 7 }, Output { monitor_id: 2 }])
+  hall = feed_of(5, [Output { monitor_id: 9 }, Output { monitor_id: 7 }, Output { monitor_id: 2 }])
   shown = hall.show(sets_of([7]))
   expect shown.result == waiting_for([2, 5, 9])
   expect shown.monitors.map(output => output.alone)

@@ -9,8 +9,7 @@ import server/row
 import server/verbs { Verbs }
 import ./access { Installer, Technician }
 import ./devices { Kind }
-import ./feed { Feed, Output, Outputs, Plan, Sets }
-import ./negotiation { Kilohertz }
+import ./feed { Feed, Output, Patch, Sets, ShownFeed }
 import ./pairings
 import ./query_names { Only }
 import ./search
@@ -30,17 +29,7 @@ pub fn add_routes(edit router: http.Router<Text>) {
 
 const max_feeds = 2_000
 
-// The database would refuse a NUL too, but without naming the field.
-type Name = Text where 1 <= it.char_count() <= 100, not it.contains("\0"), "can't have a NUL"
-
-data NewFeed is Json {
-  name: Name,
-  source_id: Int,
-  max_pixel_clock_khz: Kilohertz? = none,
-  monitors: Outputs,
-}
-
-fn add(installer: Installer, edit tx: Tx, new: NewFeed) -> http.Noted<db.NoNote, Int> {
+fn add(installer: Installer, edit tx: Tx, new: Patch) -> http.Noted<db.NoNote, Int> {
   check_devices(installer, edit tx, new)
   feeds = access.feeds_to_manage(installer)
   if row.required(tx.one<Int>("select count(*) from {feeds}")) >= max_feeds {
@@ -52,35 +41,35 @@ fn add(installer: Installer, edit tx: Tx, new: NewFeed) -> http.Noted<db.NoNote,
     insert into {feeds} (name, source_id, max_pixel_clock_khz)
     values ({new.name}, {new.source_id}, {new.max_pixel_clock_khz}) returning id
     """))
-  add_outputs(installer, edit tx, id, new.monitors)
+  add_outputs(installer, edit tx, id, new.monitors.value)
   http.Noted { note: (), reply: id }
 }
 
-fn replace_feed(installer: Installer, edit tx: Tx, id: Int, new: NewFeed) {
+fn replace_feed(installer: Installer, edit tx: Tx, id: Int, wanted: Patch) {
   // The patch that's set aside is the one that this feed had, and only if the new one differs.
-  claim before repatch(_, _, had, saving) {
-    had != saving and any lock(_, _, locked) returned found { locked == id and found == had }
+  claim before repatch(_, _, changed, had, saving) {
+    changed == id
+      and had != saving
+      and any lock_and_read(_, _, locked) returned found { locked == id and found == had }
   }
 
-  // A new field won't compile until it's listed here.
-  NewFeed { name, source_id, max_pixel_clock_khz, monitors } = new
-  current = lock(installer, edit tx, id)
-  check_devices(installer, edit tx, new)
-  wanted = Plan { id, name, source_id, max_pixel_clock_khz, monitors }
-  if wanted != current { repatch(installer, edit tx, current, wanted) }
+  current = lock_and_read(installer, edit tx, id)
+  check_devices(installer, edit tx, wanted)
+  if wanted != current { repatch(installer, edit tx, id, current, wanted) }
 }
 
 // Fails with 404 if there's no such feed.
-fn lock(installer: Installer, edit tx: Tx, id: Int) -> Plan {
+fn lock_and_read(installer: Installer, edit tx: Tx, id: Int) -> Patch {
   _ = tx.one<Int>("select id from {access.feeds_to_manage(installer)} where id = {id} for update")
-  error.found(tx.find<Saved>(saved(http.caller_of_staff(installer)), id)).plan()
+  error.found(tx.find<Feed>(saved(http.caller_of_staff(installer)), id)).patch
 }
 
-fn repatch(installer: Installer, edit tx: Tx, current: Plan, wanted: Plan) {
-  claim before remember(_, _, kept) { kept == current }
+fn repatch(installer: Installer, edit tx: Tx, id: Int, current: Patch, wanted: Patch) {
+  claim before remember(_, _, feed_id, kept) { feed_id == id and kept == current }
   claim if succeeds { remember.calls.size == 1 }
 
-  Plan { id, name, source_id, max_pixel_clock_khz, monitors } = wanted
+  // A new field won't compile until it's listed here.
+  Patch { name, source_id, max_pixel_clock_khz, monitors } = wanted
   if find_named(installer, edit tx, name) is some(holder) and holder != id { fail name_taken() }
 
   tx.execute("""
@@ -91,8 +80,8 @@ fn repatch(installer: Installer, edit tx: Tx, current: Plan, wanted: Plan) {
 
   // Any earlier patch goes with the outputs.
   tx.execute("delete from {access.feed_monitors_to_manage(installer)} where feed_id = {id}")
-  add_outputs(installer, edit tx, id, monitors)
-  remember(installer, edit tx, current)
+  add_outputs(installer, edit tx, id, monitors.value)
+  remember(installer, edit tx, id, current)
 }
 
 // Its outputs and its earlier patch go with it.
@@ -100,12 +89,12 @@ fn remove(installer: Installer, edit tx: Tx, id: Int) {
   tx.must_change("delete from {access.feeds_to_manage(installer)} where id = {id}")
 }
 
-fn check_devices(installer: Installer, edit tx: Tx, new: NewFeed) {
+fn check_devices(installer: Installer, edit tx: Tx, new: Patch) {
   if ids_of_kind(installer, edit tx, :source, [new.source_id]).is_empty() {
     fail error.with_field(error.bad_request("must be a source's id"), "source_id")
   }
 
-  ids = new.monitors.map(output => output.monitor_id)
+  ids = new.monitors.value.map(output => output.monitor_id)
   known = ids_of_kind(installer, edit tx, :monitor, ids)
   for i, id in ids {
     field = "monitors[{i}].monitor_id"
@@ -149,23 +138,25 @@ fn add_outputs(installer: Installer, edit tx: Tx, feed_id: Int, outputs: [Output
 fn undo(installer: Installer, edit tx: Tx, id: Int) {
   // This feed's two patches change places, whole and once.
   claim if succeeds { repatch.calls.size == 1 }
-  claim before repatch(_, _, had, saving) {
-    (any lock(_, _, locked) returned found { locked == id and found == had })
+  claim before repatch(_, _, changed, had, saving) {
+    changed == id
+      and (any lock_and_read(_, _, locked) returned found { locked == id and found == had })
       and any find_earlier(_, _, asked) returned found { asked == id and found == some(saving) }
   }
 
   // No device is put back without being looked for.
-  claim before repatch(_, _, _, saving) {
+  claim before repatch(_, _, _, _, saving) {
     any check_none_removed(_, _, ids) returned _ {
-      ids.has(saving.source_id) and every output in saving.monitors { ids.has(output.monitor_id) }
+      ids.has(saving.source_id)
+        and every output in saving.monitors.value { ids.has(output.monitor_id) }
     }
   }
 
-  current = lock(installer, edit tx, id)
+  current = lock_and_read(installer, edit tx, id)
   earlier = find_earlier(installer, edit tx, id)
     else fail error.conflict("the feed has no earlier patch", code: "nothing_to_undo")
   check_none_removed(installer, edit tx, earlier.device_ids())
-  repatch(installer, edit tx, current, earlier)
+  repatch(installer, edit tx, id, current, earlier)
 }
 
 // An id is never used again and a kind never changes, so a device that's found is the same one.
@@ -178,21 +169,20 @@ fn check_none_removed(installer: Installer, edit tx: Tx, ids: [Int]) {
   }
 }
 
-fn remember(installer: Installer, edit tx: Tx, plan: Plan) {
-  Plan { id, name, source_id, max_pixel_clock_khz, monitors } = plan
+fn remember(installer: Installer, edit tx: Tx, id: Int, earlier: Patch) {
+  Patch { name, source_id, max_pixel_clock_khz, monitors } = earlier
   tx.execute("""
     insert into {access.earlier_patches(installer)}
       (feed_id, name, source_id, max_pixel_clock_khz, monitors)
-    values ({id}, {name}, {source_id}, {max_pixel_clock_khz}, {json.AsText(monitors)})
+    values ({id}, {name}, {source_id}, {max_pixel_clock_khz}, {monitors})
     """)
 }
 
-fn find_earlier(installer: Installer, edit tx: Tx, id: Int) -> Plan? {
-  tx.one<Saved>("""
-    select feed_id as id, name, source_id, max_pixel_clock_khz, monitors
+fn find_earlier(installer: Installer, edit tx: Tx, id: Int) -> Patch? {
+  tx.one<Patch>("""
+    select name, source_id, max_pixel_clock_khz, monitors
     from {access.earlier_patches(installer)} where feed_id = {id}
     """)
-    .map(earlier => earlier.plan())
 }
 
 // ## Keeping a feed's devices
@@ -227,17 +217,17 @@ pub fn render_error(request: Request, e: error.Error) -> Response {
 
 // ## Showing
 
-fn show(technician: Technician, edit tx: Tx, id: Int) -> Feed {
+fn show(technician: Technician, edit tx: Tx, id: Int) -> ShownFeed {
   error.found(find(technician, edit tx, id))
 }
 
-fn show_added(installer: Installer, edit tx: Tx, id: Int) -> Created<Feed>? {
+fn show_added(installer: Installer, edit tx: Tx, id: Int) -> Created<ShownFeed>? {
   Created(try find(http.caller_of_staff(installer), edit tx, id))
 }
 
-fn find(technician: Technician, edit tx: Tx, id: Int) -> Feed? {
-  plan = (try tx.find<Saved>(saved(technician), id)).plan()
-  plan.show(decode(load_sets(technician, edit tx, plan.device_ids())))
+fn find(technician: Technician, edit tx: Tx, id: Int) -> ShownFeed? {
+  found = try tx.find<Feed>(saved(technician), id)
+  found.show(decode(load_sets(technician, edit tx, found.patch.device_ids())))
 }
 
 // ## Listing
@@ -254,15 +244,15 @@ fn list(
   _: Only<Survey, owned.Wanted<100>>,
   wanted: Survey,
   paging: owned.Wanted<100>,
-) -> Page<Feed> {
+) -> Page<ShownFeed> {
   page = paging.page()
   target = pairings.check_target(wanted.below)
   after = error.check_field("after", (page.after else "0").to_int(), "must be a page's next")
   room = if target is none { page.limit } else { max_feeds_per_request }
   found = search.take_turn(() => {
     // One feed more shows whether there's a next page.
-    (plans, rows) = db.snapshot(tx => load_after(technician, edit tx, after, room + 1))
-    request.compute(() => feed.page(plans, decode(rows), target, room, page.limit))
+    (feeds, rows) = db.snapshot(tx => load_after(technician, edit tx, after, room + 1))
+    request.compute(() => feed.page(feeds, decode(rows), target, room, page.limit))
   })
 
   Page { items: found.items, next: found.next.map(id => "{id}") }
@@ -273,25 +263,17 @@ fn load_after(
   edit tx: Tx,
   after: Int,
   count: Int,
-) -> (List<Plan>, List<Registered>) {
-  plans = tx.all<Saved>(
+) -> (List<Feed>, List<Registered>) {
+  feeds = tx.all<Feed>(
     "select * from {saved(technician)} found where id > {after} order by id limit {count}"
-  ).map(each => each.plan())
-  ids = Set.of(plans.flat_map(plan => plan.device_ids()))
-  (plans, load_sets(technician, edit tx, ids.keys()))
+  )
+  ids = Set.of(feeds.flat_map(each => each.patch.device_ids()))
+  (feeds, load_sets(technician, edit tx, ids.keys()))
 }
 
 // ## Reading
 
-data Saved is Row {
-  id: Int,
-  name: Text,
-  source_id: Int,
-  max_pixel_clock_khz: Kilohertz?,
-  monitors: json.AsText<Outputs>,
-}
-
-fn saved(technician: Technician) -> sql.Rows<Saved> {
+fn saved(technician: Technician) -> sql.Rows<Feed> {
   """
     select id, name, source_id, max_pixel_clock_khz,
       to_json(array(
@@ -300,16 +282,6 @@ fn saved(technician: Technician) -> sql.Rows<Saved> {
         order by place)) as monitors
     from {access.feeds(technician)}
     """
-}
-
-fn Saved.plan(self) -> Plan {
-  Plan {
-    id: @id,
-    name: @name,
-    source_id: @source_id,
-    max_pixel_clock_khz: @max_pixel_clock_khz,
-    monitors: @monitors.value,
-  }
 }
 
 fn load_sets(technician: Technician, edit tx: Tx, ids: [Int]) -> List<Registered> {
