@@ -10,8 +10,9 @@ import server/row_ids { Id }
 import server/verbs { Verbs }
 import ./access { Devices, Installer, Technician }
 import ./device_keys
-import ./feeds
+import ./errors
 import ./offers { Entry }
+import ./stored_feeds
 
 pub fn add_routes(edit router: http.Router<Text>) {
   router.change("POST /devices", enroll)
@@ -51,7 +52,10 @@ fn enroll(installer: Installer, edit tx: Tx, new: NewDevice) -> Created<Enrolled
 
 // Its capability set goes with it.
 fn remove(installer: Installer, edit tx: Tx, id: Int) {
-  feeds.check_not_in_feed(installer, edit tx, id)
+  if stored_feeds.name_of_oldest_with(installer, edit tx, id) is some(feed_name) {
+    fail errors.in_feed(feed_name)
+  }
+
   device_keys.revoke(installer, edit tx, id)
   tx.must_change("delete from {access.devices_to_manage(installer)} where id = {id}")
 }

@@ -1,11 +1,8 @@
 // The installer saves feeds, and technicians ask for their modes, from the sets as they are now.
 import error
-import json { Json }
-import sql { Row }
 import server/db { Page, Tx }
 import server/http { Created, Request, Response }
 import server/owned
-import server/row
 import server/verbs { Verbs }
 import ./access { Installer, Technician }
 import ./devices { Kind }
@@ -13,6 +10,7 @@ import ./feed { Feed, Output, Patch, Sets, ShownFeed }
 import ./pairings
 import ./query_names { Only }
 import ./search
+import ./stored_feeds { find_earlier, lock_and_read, repatch }
 import ./stored_sets { Registered }
 
 pub fn add_routes(edit router: http.Router<Text>) {
@@ -21,28 +19,15 @@ pub fn add_routes(edit router: http.Router<Text>) {
   router.query("GET /feeds/:id", show)
   router.change("PUT /feeds/:id", replace_feed)
   router.change("POST /feeds/:id/undo", undo)
-  router.change("DELETE /feeds/:id", remove)
+  router.change("DELETE /feeds/:id", stored_feeds.remove)
   router.with(search.taking_turns, group => group.read("GET /feeds", list))
 }
 
 // ## Saving
 
-const max_feeds = 2_000
-
 fn add(installer: Installer, edit tx: Tx, new: Patch) -> http.Noted<db.NoNote, Int> {
   check_devices(installer, edit tx, new)
-  feeds = access.feeds_to_manage(installer)
-  if row.required(tx.one<Int>("select count(*) from {feeds}")) >= max_feeds {
-    fail error.conflict("a venue can have {max_feeds} feeds", code: "too_many_feeds")
-  }
-
-  if find_named(installer, edit tx, new.name) is not none { fail name_taken() }
-  id = row.required(tx.execute_one<Int>("""
-    insert into {feeds} (name, source_id, max_pixel_clock_khz)
-    values ({new.name}, {new.source_id}, {new.max_pixel_clock_khz}) returning id
-    """))
-  add_outputs(installer, edit tx, id, new.monitors.value)
-  http.Noted { note: (), reply: id }
+  http.Noted { note: (), reply: stored_feeds.add(installer, edit tx, new) }
 }
 
 fn replace_feed(installer: Installer, edit tx: Tx, id: Int, wanted: Patch) {
@@ -56,37 +41,6 @@ fn replace_feed(installer: Installer, edit tx: Tx, id: Int, wanted: Patch) {
   current = lock_and_read(installer, edit tx, id)
   check_devices(installer, edit tx, wanted)
   if wanted != current { repatch(installer, edit tx, id, current, wanted) }
-}
-
-// Fails with 404 if there's no such feed.
-fn lock_and_read(installer: Installer, edit tx: Tx, id: Int) -> Patch {
-  _ = tx.one<Int>("select id from {access.feeds_to_manage(installer)} where id = {id} for update")
-  error.found(tx.find<Feed>(saved(http.caller_of_staff(installer)), id)).patch
-}
-
-fn repatch(installer: Installer, edit tx: Tx, id: Int, current: Patch, wanted: Patch) {
-  claim before remember(_, _, feed_id, kept) { feed_id == id and kept == current }
-  claim if succeeds { remember.calls.size == 1 }
-
-  // A new field won't compile until it's listed here.
-  Patch { name, source_id, max_pixel_clock_khz, monitors } = wanted
-  if find_named(installer, edit tx, name) is some(holder) and holder != id { fail name_taken() }
-
-  tx.execute("""
-    update {access.feeds_to_manage(installer)}
-    set name = {name}, source_id = {source_id}, max_pixel_clock_khz = {max_pixel_clock_khz}
-    where id = {id}
-    """)
-
-  // Any earlier patch goes with the outputs.
-  tx.execute("delete from {access.feed_monitors_to_manage(installer)} where feed_id = {id}")
-  add_outputs(installer, edit tx, id, monitors.value)
-  remember(installer, edit tx, id, current)
-}
-
-// Its outputs and its earlier patch go with it.
-fn remove(installer: Installer, edit tx: Tx, id: Int) {
-  tx.must_change("delete from {access.feeds_to_manage(installer)} where id = {id}")
 }
 
 fn check_devices(installer: Installer, edit tx: Tx, new: Patch) {
@@ -112,25 +66,6 @@ fn ids_of_kind(installer: Installer, edit tx: Tx, kind: Kind, ids: [Int]) -> Lis
   tx.all<Int>(
     "select id from {access.devices_to_manage(installer)} where id = any({ids}) and kind = {kind}"
   )
-}
-
-fn find_named(installer: Installer, edit tx: Tx, name: Str) -> Int? {
-  tx.one<Int>("select id from {access.feeds_to_manage(installer)} where name = {name}")
-}
-
-fn name_taken() -> error.Error {
-  error.conflict("another feed has that name", code: "name_taken")
-}
-
-data OutputRow is Row { feed_id: Int, place: Int, monitor_id: Int, max_pixel_clock_khz: Int? }
-
-fn add_outputs(installer: Installer, edit tx: Tx, feed_id: Int, outputs: [Output]) {
-  rows = List.filled_by(outputs.size, place => {
-    Output { monitor_id, max_pixel_clock_khz } = outputs[place]
-    OutputRow { feed_id, place, monitor_id, max_pixel_clock_khz }
-  })
-
-  _ = tx.insert_all(access.feed_monitors_to_manage(installer), rows)
 }
 
 // ## Undoing
@@ -169,52 +104,6 @@ fn check_none_removed(installer: Installer, edit tx: Tx, ids: [Int]) {
   }
 }
 
-fn remember(installer: Installer, edit tx: Tx, id: Int, earlier: Patch) {
-  Patch { name, source_id, max_pixel_clock_khz, monitors } = earlier
-  tx.execute("""
-    insert into {access.earlier_patches(installer)}
-      (feed_id, name, source_id, max_pixel_clock_khz, monitors)
-    values ({id}, {name}, {source_id}, {max_pixel_clock_khz}, {monitors})
-    """)
-}
-
-fn find_earlier(installer: Installer, edit tx: Tx, id: Int) -> Patch? {
-  tx.one<Patch>("""
-    select name, source_id, max_pixel_clock_khz, monitors
-    from {access.earlier_patches(installer)} where feed_id = {id}
-    """)
-}
-
-// ## Keeping a feed's devices
-
-// An error's own message is logged, so it can't hold a feed's name. `render_error` puts that in.
-pub fn check_not_in_feed(installer: Installer, edit tx: Tx, device_id: Int) {
-  name = tx.one<Text>("""
-    select name from {access.feeds_to_manage(installer)}
-    where id in (
-      select sourced.id from {access.feeds_to_manage(installer)} sourced
-      where sourced.source_id = {device_id}
-      union all
-      select output.feed_id from {access.feed_monitors_to_manage(installer)} output
-      where output.monitor_id = {device_id})
-    order by id limit 1
-    """)
-    else return
-
-  refusal = error.conflict("the device is in a feed", code: "in_feed")
-  fail error.with_sentence(refusal, `the device is in the feed "{name}"`, [("name", name)])
-}
-
-// Like http.json_errors, but an `in_feed` names its feed.
-pub fn render_error(request: Request, e: error.Error) -> Response {
-  if e.client_code() == "in_feed" and e.sentence() is some((sentence, [(_, name)])) {
-    body = json.object().put("error", sentence.replace(`{name}`, name)).put("code", "in_feed")
-    return http.json(e.status, body.finish())
-  }
-
-  http.json_errors(request, e)
-}
-
 // ## Showing
 
 fn show(technician: Technician, edit tx: Tx, id: Int) -> ShownFeed {
@@ -226,7 +115,7 @@ fn show_added(installer: Installer, edit tx: Tx, id: Int) -> Created<ShownFeed>?
 }
 
 fn find(technician: Technician, edit tx: Tx, id: Int) -> ShownFeed? {
-  found = try tx.find<Feed>(saved(technician), id)
+  found = try tx.find<Feed>(stored_feeds.all(technician), id)
   found.show(decode(load_sets(technician, edit tx, found.patch.device_ids())))
 }
 
@@ -265,24 +154,13 @@ fn load_after(
   count: Int,
 ) -> (List<Feed>, List<Registered>) {
   feeds = tx.all<Feed>(
-    "select * from {saved(technician)} found where id > {after} order by id limit {count}"
+    "select * from {stored_feeds.all(technician)} found where id > {after} order by id limit {count}"
   )
   ids = Set.of(feeds.flat_map(each => each.patch.device_ids()))
   (feeds, load_sets(technician, edit tx, ids.keys()))
 }
 
-// ## Reading
-
-fn saved(technician: Technician) -> sql.Rows<Feed> {
-  """
-    select id, name, source_id, max_pixel_clock_khz,
-      to_json(array(
-        select json_build_object('monitor_id', monitor_id, 'max_pixel_clock_khz', output.max_pixel_clock_khz)
-        from {access.feed_monitors(technician)} output where output.feed_id = feed.id
-        order by place)) as monitors
-    from {access.feeds(technician)}
-    """
-}
+// ## Their sets
 
 fn load_sets(technician: Technician, edit tx: Tx, ids: [Int]) -> List<Registered> {
   tx.all<Registered>(

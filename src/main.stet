@@ -16,6 +16,7 @@ import ./accounts
 import ./database
 import ./device_keys
 import ./devices
+import ./errors
 import ./feeds
 import ./pairings
 import ./registration
@@ -74,7 +75,7 @@ fn main() {
 
   cores.each(config.core_count(port), _ => {
     with Db = opened, session.Sessions = session_sql.in_db() {
-      http.serve(host, port, http_config, access.sign_in, feeds.render_error, add_routes)
+      http.serve(host, port, http_config, access.sign_in, errors.render, add_routes)
     }
   })
 }
