@@ -136,7 +136,7 @@ Proved for any feeds and sets that have been read (src/feed.stet):
 
 That a feed is shown with the name, source and ceilings that were saved is only tested, and so is following `next` from one page of feeds to another.
 
-Proved of the calls that a replacement and an undo make (src/feeds.stet):
+Proved of the calls that a replacement and an undo make (src/patching.stet, src/undo.stet, src/stored_feeds.stet):
 - An undo that succeeds asks once to save a patch, and it's the earlier patch that it read for that feed. First it passes all of that patch's devices to the check for removed ones.
 - Whenever an undo or a replacement saves a patch, it asks to remember the one that it read as the feed's current patch.
 - A replacement only asks to save a patch that differs from the current one.
@@ -154,7 +154,7 @@ Only tested:
 - The calculated clocks that the proofs rely on. They're compared with well-known CVT and CTA-861 figures, with CVT modes that Linux lists, and with CVT's formulas for both blankings, but not with real hardware or the standards' own text.
 - That the SQL replaces the right set, and all of it at once. Registrations race with reads, revocations and removals, and meet crashes and lost replies (src/registration.tests).
 - That a repeat of a registration stores nothing for a day, and says so (src/registration.tests).
-- That no feed names a removed device, which the database's foreign keys also enforce, and that a feed is replaced all at once. Feeds race with removals and with each other, and meet crashes and lost replies (src/feeds.tests).
+- That no feed names a removed device, which the database's foreign keys also enforce, and that a feed is replaced all at once. Feeds race with removals and with each other, and meet crashes and lost replies (src/patching.tests).
 - That an undo gives back exactly the earlier patch, all at once, and changes no other feed, and that one that's refused changes nothing. Drawn steps are compared with a plain model, and undos race with each other, replacements, removals and new feeds, and meet crashes and lost replies (src/undo.tests).
 - That a database from before given clocks and feeds keeps its devices, keys and answers, and that a feed which an older build saved or replaced has nothing to undo (src/database.tests).
 - That only the newest installer has an installer's powers. Drawn starts are compared with a plain model, and starts race with each other and with an open request, and meet crashes (src/installer.tests).

@@ -19,9 +19,11 @@ import ./devices
 import ./errors
 import ./feeds
 import ./pairings
+import ./patching
 import ./registration
 import ./saved_searches
 import ./search
+import ./undo
 
 // A set is only saved for the device whose key was checked, and locked, in the same transaction.
 claim before registration.save_set(_, device, _) inside db.change {
@@ -54,6 +56,8 @@ fn add_routes(edit router: http.Router<Text>) {
   saved_searches.add_routes(edit router)
   pairings.add_routes(edit router)
   feeds.add_routes(edit router)
+  patching.add_routes(edit router)
+  undo.add_routes(edit router)
   router.health("/healthz", () => true)
 }
 

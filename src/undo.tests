@@ -1,4 +1,3 @@
-// Scenes for `POST /feeds/:id/undo`, which is in feeds.stet.
 import json
 import random { Rng }
 import sim
@@ -36,7 +35,7 @@ fn shown(installer: TestClient, id: Int = 1) -> Text { installer.get("/feeds/{id
 fn try_undo(client: TestClient, id: Int = 1) -> Reply { client.post("/feeds/{id}/undo", "") }
 
 // These two have to succeed, and return feed 1 as it's then shown.
-fn repatch(installer: TestClient, body: Str) -> Reply {
+fn replace_with(installer: TestClient, body: Str) -> Reply {
   expect installer.put("/feeds/1", body).status() == 204
   installer.get("/feeds/1")
 }
@@ -61,7 +60,7 @@ test "an undo puts a feed back as it was" {
     installer = set_up().installer
     first = installer.get("/feeds/1")
     expect summary(first) == "1920x1080@60 standard 148500"
-    expect summary(repatch(installer, gala())) == "1280x800@60 reduced 71000"
+    expect summary(replace_with(installer, gala())) == "1280x800@60 reduced 71000"
     expect main.listed(installer.get("/feeds?below=1920x1080@60"), "name") == ["Gala"]
 
     back = undo(installer)
@@ -75,7 +74,7 @@ test "the earlier patch outlasts a restart, and a second undo brings the later o
   with_server(() => {
     installer = set_up().installer
     as_hall = shown(installer)
-    as_gala = repatch(installer, gala()).body
+    as_gala = replace_with(installer, gala()).body
 
     kill()
     start([])
@@ -86,8 +85,8 @@ test "the earlier patch outlasts a restart, and a second undo brings the later o
 test "a feed remembers just one earlier patch" {
   with_server(() => {
     installer = set_up().installer
-    as_gala = repatch(installer, gala())
-    as_talk = repatch(installer, talk())
+    as_gala = replace_with(installer, gala())
+    as_talk = replace_with(installer, talk())
     expect summary(as_talk) == "3840x2160@60 standard 594000"
     expect undo(installer).body == as_gala.body
     expect undo(installer).body == as_talk.body
@@ -98,9 +97,9 @@ test "a replacement that changes nothing, or is refused, doesn't count" {
   with_server(() => {
     installer = set_up().installer
     as_hall = shown(installer)
-    _ = repatch(installer, gala())
+    _ = replace_with(installer, gala())
     with_ceilings = feed_body("Gala", laptop_id, [(lectern_id, 7), (projector_id, 7)], 7)
-    _ = repatch(installer, with_ceilings.replace(":7", ":null"))
+    _ = replace_with(installer, with_ceilings.replace(":7", ":null"))
     no_cable = feed_body("Gala", laptop_id, [(lectern_id, 0), (projector_id, none)])
     expect installer.put("/feeds/1", no_cable).status() == 400
 
@@ -124,7 +123,7 @@ test "a change to any one part counts, even to the monitors' order" {
       feed_body("Hall", stage_id, [(wall_id, 297_000)], 340_000),
     ]
     for body in changed {
-      expect repatch(installer, body).body != as_hall
+      expect replace_with(installer, body).body != as_hall
       expect undo(installer).body == as_hall
     }
   })
@@ -133,7 +132,7 @@ test "a change to any one part counts, even to the monitors' order" {
 test "a patch that's put back has its results from the sets as they are now" {
   with_server(() => {
     installer = set_up().installer
-    _ = repatch(installer, gala())
+    _ = replace_with(installer, gala())
     projector = main.with_key(main.request_key(installer, projector_id))
     only_720p = main.capabilities(["1280x720@60"], 165_000, true)
     expect projector.put("/capabilities", only_720p).status() == 204
@@ -147,7 +146,7 @@ test "a repeated request undoes once" {
   with_server(() => {
     installer = set_up().installer
     as_hall = shown(installer)
-    _ = repatch(installer, gala())
+    _ = replace_with(installer, gala())
     retrying = installer.with_header("idempotency-key", "a")
     for _ in 0..2 { expect undo(retrying).body == as_hall }
   })
@@ -159,7 +158,7 @@ test "an undo is refused while another feed has the earlier name" {
   with_server(() => {
     installer = set_up().installer
     as_hall = shown(installer)
-    _ = repatch(installer, gala())
+    _ = replace_with(installer, gala())
     _ = add_feed(installer, plain_feed("Hall", [lectern_id]))
     expect refusal(installer) == "name_taken"
 
@@ -178,7 +177,7 @@ test "a device that's only in an earlier patch can be removed, and no undo bring
   )
   with_server(() => {
     installer = set_up().installer
-    as_side = repatch(installer, feed_body("Side", laptop_id, [(lectern_id, none)])).body
+    as_side = replace_with(installer, feed_body("Side", laptop_id, [(lectern_id, none)])).body
     expect installer.delete("/devices/{id}").status() == 204
     expect refusal(installer) == "device_removed"
     expect try_undo(installer).text_at("error") == "the earlier patch's device {id} was removed"
@@ -188,7 +187,7 @@ test "a device that's only in an earlier patch can be removed, and no undo bring
     _ = add_feed(installer, feed_body("Hall", laptop_id, [(lectern_id, none)]))
     expect refusal(installer) == "device_removed"
 
-    _ = repatch(installer, feed_body("Bar", laptop_id, [(lectern_id, 1)]))
+    _ = replace_with(installer, feed_body("Bar", laptop_id, [(lectern_id, 1)]))
     expect undo(installer).body == as_side
   })
 }
@@ -196,7 +195,7 @@ test "a device that's only in an earlier patch can be removed, and no undo bring
 test "an undo changes which devices can be removed" {
   with_server(() => {
     installer = set_up().installer
-    _ = repatch(installer, gala())
+    _ = replace_with(installer, gala())
     _ = undo(installer)
     for id in [stage_id, wall_id] {
       expect installer.delete("/devices/{id}").text_at("code") == "in_feed"
@@ -210,7 +209,7 @@ test "a feed that has never been changed has nothing to undo" {
   with_server(() => {
     installer = set_up().installer
     expect refusal(installer) == "nothing_to_undo"
-    _ = repatch(installer, hall())
+    _ = replace_with(installer, hall())
     expect refusal(installer) == "nothing_to_undo"
   })
 }
@@ -219,7 +218,7 @@ test "an unknown feed can't be undone, and nor can one that has been removed" {
   with_server(() => {
     installer = set_up().installer
     expect try_undo(installer, 2).status() == 404
-    _ = repatch(installer, gala())
+    _ = replace_with(installer, gala())
     expect installer.delete("/feeds/1").status() == 204
     expect try_undo(installer).status() == 404
   })
@@ -228,7 +227,7 @@ test "an unknown feed can't be undone, and nor can one that has been removed" {
 test "only the installer may undo" {
   with_server(() => {
     Venue { installer, stage, .. } = set_up()
-    as_gala = repatch(installer, gala()).body
+    as_gala = replace_with(installer, gala()).body
     expect try_undo(main.add_technician(installer, "ann")).status() == 403
     expect try_undo(stage.client).status() == 401
     expect shown(installer) == as_gala
@@ -243,7 +242,7 @@ test "undos at once take effect one after another, and nobody sees a mix" (_seed
   with_server(() => {
     installer = set_up().installer
     as_hall = shown(installer)
-    patches = [repatch(installer, gala()).body, as_hall]
+    patches = [replace_with(installer, gala()).body, as_hall]
     simulate(only: [], () => {
       _ = tasks.map_index(count, _ => {
         expect patches.has(undo(installer).body)
@@ -259,7 +258,7 @@ test "undos at once take effect one after another, and nobody sees a mix" (_seed
 test "an undo comes before a replacement or after it" (_seed: sim.Seed) {
   with_server(() => {
     installer = set_up().installer
-    _ = repatch(installer, gala())
+    _ = replace_with(installer, gala())
     replies = simulate(only: [], () => tasks.map_index(2, i => {
       if i == 0 { try_undo(installer) } else { installer.put("/feeds/1", talk()) }
     }))
@@ -275,7 +274,7 @@ test "a device is put back in a feed or is removed, and never both" (_seed: sim.
   with_server(() => {
     installer = set_up().installer
     as_hall = shown(installer)
-    as_gala = repatch(installer, gala()).body
+    as_gala = replace_with(installer, gala()).body
     replies = simulate(only: [], () => tasks.map_index(2, i => {
       if i == 0 { try_undo(installer) } else { installer.delete("/devices/{id}") }
     }))
@@ -293,7 +292,7 @@ test "a device is put back in a feed or is removed, and never both" (_seed: sim.
 test "a name goes back to its feed or to a new one, and never both" (_seed: sim.Seed) {
   with_server(() => {
     installer = set_up().installer
-    _ = repatch(installer, gala())
+    _ = replace_with(installer, gala())
     replies = simulate(only: [], () => tasks.map_index(2, i => {
       if i == 0 { try_undo(installer) } else { installer.post("/feeds", hall()) }
     }))
@@ -313,7 +312,7 @@ test "whatever fails, a feed and its earlier patch change places or both stay" {
   with_server(() => {
     installer = set_up().installer
     as_hall = shown(installer)
-    as_gala = repatch(installer, gala()).body
+    as_gala = replace_with(installer, gala()).body
     reply = simulate(() => try_undo(installer))
     both = [shown(installer), undo(installer).body]
     expect both == [as_hall, as_gala]
