@@ -161,7 +161,7 @@ Only tested:
 - Who may call each route (src/access.tests), and that no reply to another technician depends on a saved search (src/saved_searches.tests). A device's key is tried on every other route that needs a caller (src/registration.tests).
 - Searches, sorts and their pages, and the pairings and feeds that the routes return. They're compared with plain answers on drawn venues of up to 14 devices, and the edges of a request's 100,000 pairings are tried on one venue of 1,400, and those of its 500 feeds on one with 2,000 feeds.
 - That a misspelt `kind` is refused anywhere in a filter, and that other tests of `kind` aren't, which is tried on drawn filters (src/search.tests).
-- That each list refuses the query names that it doesn't take, and reads the others (src/query_names.tests).
-- That taking turns leaves room for other requests, and that a filter whose cost multiplies is refused (src/search.tests).
-- That a list gets the page that it gets alone, or 429 `busy` after its wait, while others are listing too. Twelve callers at once try that on slowed lists (src/search.tests), and in the largest venue (test/crowded_lists.py).
+- That each list refuses the query names that it doesn't take, and reads the others (src/lists.tests).
+- That taking turns leaves room for other requests (src/lists.tests), and that a filter whose cost multiplies is refused (src/search.tests).
+- That a list gets the page that it gets alone, or 429 `busy` after its wait, while others are listing too. Twelve callers at once try that on slowed lists (src/lists.tests), and in the largest venue (test/crowded_lists.py).
 - The largest venue, of 4,000 devices with 256 modes each and 2,000 feeds of 64 monitors, with and without given clocks, where a page of pairings or feeds takes up to about four seconds (test/largest_venue.py). That's for one list at a time, with a simple filter or none. Each mention of `modes` in a filter can add over half a second.

@@ -8,7 +8,7 @@ import server/members_sql
 import server/verbs { Verbs }
 import ./access { Installer }
 import ./database { accounts }
-import ./query_names { NoNames, Only }
+import ./lists { NoQueryNames }
 
 pub fn add_routes(edit router: http.Router<Text>) {
   router.write("POST /logout", log_out)
@@ -74,7 +74,7 @@ fn add_technician(_: Installer, edit tx: Tx, new: Hashed) -> Response {
   members.add_account(edit tx, new.name, new.password, accounts).to_member().to_response(201)
 }
 
-fn list_technicians(_: Installer, _: Only<NoNames, NoNames>) -> Page<members.Member> {
+fn list_technicians(_: Installer, _: NoQueryNames) -> Page<members.Member> {
   items = members_sql.list().items.filter(member => member.role < access.installer_role)
   Page { items, next: none }
 }

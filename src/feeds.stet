@@ -6,15 +6,13 @@ import server/owned
 import server/verbs { Verbs }
 import ./access { Technician }
 import ./feed { Feed, Sets, ShownFeed }
-import ./pairings
-import ./query_names { Only }
-import ./search
+import ./lists { OnlyQueryNamesOf }
 import ./stored_feeds
 import ./stored_sets { Registered }
 
 pub fn add_routes(edit router: http.Router<Text>) {
   router.query("GET /feeds/:id", show)
-  router.with(search.taking_turns, group => group.read("GET /feeds", list))
+  router.with(lists.taking_turns, group => group.read("GET /feeds", list))
 }
 
 fn show(technician: Technician, edit tx: Tx, id: Int) -> ShownFeed {
@@ -32,20 +30,20 @@ pub fn find(technician: Technician, edit tx: Tx, id: Int) -> ShownFeed? {
 // a page may be short and still have a `next`.
 const max_feeds_per_request = 500
 
-data Survey is http.Query { below: Text? = none }
+data FeedsQuery is http.Query { below: Text? = none }
 
 fn list(
   technician: Technician,
   request: Request,
-  _: Only<Survey, owned.Wanted<100>>,
-  wanted: Survey,
+  _: OnlyQueryNamesOf<FeedsQuery, owned.Wanted<100>>,
+  wanted: FeedsQuery,
   paging: owned.Wanted<100>,
 ) -> Page<ShownFeed> {
   page = paging.page()
-  target = pairings.check_target(wanted.below)
+  target = lists.check_target(wanted.below)
   after = error.check_field("after", (page.after else "0").to_int(), "must be a page's next")
   room = if target is none { page.limit } else { max_feeds_per_request }
-  found = search.take_turn(() => {
+  found = lists.take_turn(() => {
     // One feed more shows whether there's a next page.
     (feeds, rows) = db.snapshot(tx => load_after(technician, edit tx, after, room + 1))
     request.compute(() => feed.page(feeds, decode(rows), target, room, page.limit))

@@ -18,6 +18,7 @@ import ./device_keys
 import ./devices
 import ./errors
 import ./feeds
+import ./lists
 import ./pairings
 import ./patching
 import ./registration
@@ -45,7 +46,7 @@ claim never uses access.own_device except [registration.replace_set]
 claim never uses api_keys_sql.add except [device_keys.issue]
 
 // A filter's query may take seconds, so it's only built in a turn, or to check it as it's saved.
-claim before db_query.build inside search.take_turn, saved_searches.save { true }
+claim before db_query.build inside lists.take_turn, saved_searches.save { true }
 
 fn add_routes(edit router: http.Router<Text>) {
   accounts.add_routes(edit router)

@@ -72,7 +72,7 @@ spec fn all_before(page: [Pairing], source_id: Int, monitor_id: Int) -> Bool {
 
 // Returns the first `limit` pairings past `after` that are below the target, if there is one. Both
 // lists have to be in order of id.
-fn survey(
+fn first_wanted(
   sources: [Side],
   monitors: [Side],
   target: Mode?,
@@ -216,7 +216,7 @@ pub fn Window.page(self, target: Mode?, after: Position, limit: Size) -> Page {
       and every monitor in @monitors { next.monitor_id >= monitor.label.id }
   }
 
-  items = survey(@sources.first_items(@room), @monitors, target, after, limit)
+  items = first_wanted(@sources.first_items(@room), @monitors, target, after, limit)
   next = if items.size == limit { some(items[limit - 1].position()) } else { @end() }
   Page { items, next }
 }

@@ -8,15 +8,14 @@ import server/owned
 import server/verbs { Verbs }
 import ./access { Technician }
 import ./devices { Device, Kind }
+import ./lists { OnlyQueryNamesOf }
 import ./pairing { Pairing, Position, Room, Side, Window }
-import ./query_names { Only }
 import ./search
 import ./stored_sets { Registered, registered }
-import ./timing { Hertz, Mode, Pixels }
 
 pub fn add_routes(edit router: http.Router<Text>) {
   router.query("GET /pairings/:source_id/:monitor_id", show)
-  router.with(search.taking_turns, group => group.read("GET /pairings", list))
+  router.with(lists.taking_turns, group => group.read("GET /pairings", list))
 }
 
 fn show(technician: Technician, edit tx: Tx, source_id: Int, monitor_id: Int) -> Pairing {
@@ -41,7 +40,7 @@ fn find_side(edit tx: Tx, technician: Technician, kind: Kind, id: Int) -> Side {
 // `next`.
 const max_pairings_per_request = 100_000
 
-data Survey is http.Query {
+data PairingsQuery is http.Query {
   below: Text? = none,
   source_filter: Text = "",
   source_search: Text? = none,
@@ -52,40 +51,24 @@ data Survey is http.Query {
 fn list(
   technician: Technician,
   request: Request,
-  _: Only<Survey, owned.Wanted<1_000>>,
-  wanted: Survey,
+  _: OnlyQueryNamesOf<PairingsQuery, owned.Wanted<1_000>>,
+  wanted: PairingsQuery,
   paging: owned.Wanted<1_000>,
 ) -> Page<Pairing> {
   page = paging.page()
-  target = check_target(wanted.below)
+  target = lists.check_target(wanted.below)
   after = if page.after is some(text) {
     error.check_field("after", read_position(text), "must be a page's next")
   } else {
     pairing.start
   }
 
-  found = search.take_turn(() => {
+  found = lists.take_turn(() => {
     loaded = db.snapshot(tx => load_window(edit tx, technician, wanted, after))
     request.compute(() => loaded.decode().page(target, after, page.limit))
   })
 
   Page { items: found.items, next: found.next.map(at => write_position(at)) }
-}
-
-pub fn check_target(below: Str?) -> Mode? {
-  text = try below
-  error.check_field("below", read_target(text), "must be like 3840x2160 or 3840x2160@60")
-}
-
-// Without a refresh it has the lowest, so that only the area counts.
-fn read_target(text: Str) -> Mode? {
-  (resolution, refresh) = text.cut('@')
-  (width, height) = resolution.cut('x')
-  Mode {
-    width: try Pixels.of(try width.to_int()),
-    height: try Pixels.of(try (try height).to_int()),
-    refresh_hz: try Hertz.of(try timing.Thousandths.read(refresh else "1")),
-  }
 }
 
 fn write_position(at: Position) -> Text {
@@ -105,7 +88,12 @@ fn WindowRows.decode(self) -> Window {
   Window(@sources.map(each => each.side()), @monitors.map(each => each.side()), @room)
 }
 
-fn load_window(edit tx: Tx, technician: Technician, wanted: Survey, after: Position) -> WindowRows {
+fn load_window(
+  edit tx: Tx,
+  technician: Technician,
+  wanted: PairingsQuery,
+  after: Position,
+) -> WindowRows {
   source_filter = search.combine(edit tx, technician, wanted.source_filter, wanted.source_search)
   monitor_filter = search.combine(edit tx, technician, wanted.monitor_filter, wanted.monitor_search)
   source_rows = registered_matching(technician, :source, source_filter)

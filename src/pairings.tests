@@ -4,7 +4,7 @@ import sim
 import server/scenarios { TestClient }
 import ./drawn { Offer }
 import ./main { TestDevice, add_device, log_in, register, with_server }
-import ./timing { Blanking }
+import ./timing { Blanking, Mode }
 
 with scenarios
 

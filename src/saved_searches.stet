@@ -8,7 +8,7 @@ import server/owned
 import server/row
 import server/verbs { Verbs }
 import ./access { Technician }
-import ./query_names { NoNames, Only }
+import ./lists { OnlyQueryNamesOf }
 import ./search
 
 pub fn add_routes(edit router: http.Router<Text>) {
@@ -29,7 +29,7 @@ data NewSearch is Json { filter: FilterText }
 
 fn list(
   technician: Technician,
-  _: Only<NoNames, owned.Wanted<100>>,
+  _: OnlyQueryNamesOf<owned.Wanted<100>>,
   paging: owned.Wanted<100>,
 ) -> Page<SavedSearch> {
   db.page<SavedSearch>(access.own_searches(technician), "name", paging.page())

@@ -6,52 +6,29 @@ import server/db { Page, Tx }
 import server/db_query
 import server/http
 import server/owned
-import server/slots
 import server/verbs { Verbs }
 import ./access { Technician }
 import ./devices { Device, Kind }
-import ./query_names { Only }
+import ./lists { OnlyQueryNamesOf }
 import ./timing { Hertz }
 
 pub fn add_routes(edit router: http.Router<Text>) {
-  router.with(taking_turns, group => group.read("GET /devices", list_devices))
+  router.with(lists.taking_turns, group => group.read("GET /devices", list_devices))
 }
 
-data Search is http.Query { filter: Text = "", search: Text? = none, sort: Text = "" }
+data DevicesQuery is http.Query { filter: Text = "", search: Text? = none, sort: Text = "" }
 
 fn list_devices(
   technician: Technician,
-  _: Only<Search, owned.Wanted<100>>,
-  wanted: Search,
+  _: OnlyQueryNamesOf<DevicesQuery, owned.Wanted<100>>,
+  wanted: DevicesQuery,
   paging: owned.Wanted<100>,
 ) -> Page<Device> {
-  take_turn(() => db.snapshot(tx => {
+  lists.take_turn(() => db.snapshot(tx => {
     filter = combine(edit tx, technician, wanted.filter, wanted.search)
     query = matching(technician, filter, filters.parse_sort(wanted.sort))
     query.page_in<Device>(edit tx, paging.page())
   }))
-}
-
-// Half of the 16 database connections are left for registrations and other quick requests.
-const max_at_once = 8
-const max_at_once_per_technician = 3
-
-// The limits for a route that calls `take_turn`, since turns already keep its work from crowding
-// out the rest. The time covers the wait, and then the costliest search beside seven like it. With
-// a `time_limit`, `cpu` isn't a total, but only limits each stretch between waits. `slow` wouldn't
-// do, as it doesn't cover reading the rows.
-pub const taking_turns: http.Options = http.Options { time_limit: 2m, cpu: 5s }
-
-// In a large venue a search can hold a connection for seconds, and a page of pairings holds tens of
-// megabytes. So begin the snapshot inside `work`, and a request that's waiting holds neither.
-pub fn take_turn<R>(work: fn() -> R fails error.Error) -> R {
-  slots.run_when_free(
-    "searches",
-    () => max_at_once,
-    20s,
-    max_per_tenant: max_at_once_per_technician,
-    work,
-  ) else fail error.new(429, "too many searches are running", code: "busy")
 }
 
 // A request may have a filter, the name of one of the caller's saved searches, or both.

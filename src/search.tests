@@ -346,137 +346,3 @@ test "a filter is refused just when it has a kind that doesn't exist, anywhere" 
     }
   })
 }
-
-// ## Sharing the database
-
-// Statements take none of a scene's time, so a lock stands in for a slow one: for this long, a
-// request that names a saved search waits in the database.
-fn hold_up_saved_searches(time: Duration) {
-  with db.Pool = db.new_pool(), db.Db = test_db.of_scene() {
-    _ = db.execute("alter table saved_search rename to held_up")
-    _ = db.execute(
-      "create view saved_search as select held_up.* from held_up, pg_advisory_xact_lock_shared(7)"
-    )
-  }
-
-  hold_lock(time)
-}
-
-// The same for any request that reads a capability set.
-fn hold_up_sets(time: Duration) {
-  with db.Pool = db.new_pool(), db.Db = test_db.of_scene() {
-    _ = db.execute("alter table capability_set rename to held_up")
-    _ = db.execute(
-      "create view capability_set as select held_up.* from held_up, pg_advisory_xact_lock_shared(7)"
-    )
-  }
-
-  hold_lock(time)
-}
-
-fn hold_lock(time: Duration) {
-  with db.Pool = db.new_pool(), db.Db = test_db.of_scene() {
-    // The pool would close a connection that it saw take this lock.
-    _ = db.execute("create view take_lock as select pg_advisory_lock(7)::text")
-    _ = db.execute("select * from take_lock")
-    _ = tasks.sleep(time)
-    _ = db.execute("select pg_advisory_unlock(7)")
-  }
-}
-
-test "one technician's slow searches don't hold up anyone else" {
-  path = each("/devices?search=slow", "/pairings?source_search=slow")
-  with_server(() => {
-    installer = set_up_venue()
-    ann = main.add_technician(installer, "ann")
-    camera = main.add_device(installer, "Camera", "source")
-    _ = main.save_search(ann, "slow", "modes.height = 2160")
-    tasks.all(
-      () => hold_up_saved_searches(10s),
-      () => {
-        _ = tasks.sleep(1s)
-        began = Clock.monotonic()
-        expect tasks.map_index(40, _ => ann.get(path).status()) == List.filled(40, 200)
-        expect Clock.monotonic() - began > 8s
-      },
-      () => {
-        _ = tasks.sleep(2s)
-        began = Clock.monotonic()
-        expect main.register(camera, [], 1).status() == 204
-        expect installer.get("/pairings").status() == 200
-        expect Clock.monotonic() - began < 1s
-      },
-    )
-  })
-}
-
-test "a list of feeds waits for its turn with the other lists, but one feed doesn't" {
-  with_server(() => {
-    installer = set_up_venue()
-    _ = installer.post("/feeds", main.feed_body("Hall", 1, [(3, none)]))
-    ann = main.add_technician(installer, "ann")
-    _ = main.save_search(ann, "slow", "")
-    tasks.all(
-      () => hold_up_saved_searches(25s),
-      () => {
-        _ = tasks.sleep(1s)
-        expect tasks.map_index(3, _ => ann.get("/devices?search=slow").status()) == [200, 200, 200]
-      },
-      () => {
-        _ = tasks.sleep(2s)
-        expect ann.get("/feeds/1").status() == 200 and installer.get("/feeds").status() == 200
-        expect ann.get("/feeds").text_at("code") == "busy"
-      },
-    )
-  })
-}
-
-test "however many technicians are searching, a device can register, and those who wait get 429" {
-  with_server(() => {
-    installer = set_up_venue()
-    camera = main.add_device(installer, "Camera", "source")
-    technicians = List.filled_by(10, i => main.add_technician(installer, "technician{i}"))
-    for technician in technicians { _ = main.save_search(technician, "slow", "") }
-    tasks.all(
-      () => hold_up_saved_searches(25s),
-      () => {
-        _ = tasks.sleep(1s)
-        statuses =
-          tasks.map_index(30, i => technicians[i % 10].get("/devices?search=slow").status())
-        expect statuses.count(status => status == 200) == 8
-        expect statuses.count(status => status == 429) == 22
-      },
-      () => {
-        _ = tasks.sleep(2s)
-        began = Clock.monotonic()
-        expect main.register(camera, [], 1).status() == 204
-        expect installer.get("/pairings/1/3").status() == 200
-        expect Clock.monotonic() - began < 1s
-      },
-    )
-
-    expect technicians[0].get("/devices?search=slow").status() == 200
-  })
-}
-
-// The costliest searches take about 15 s alone, and several times that beside each other.
-test "a list that others slow down still gets its page, or 429 after its wait" {
-  path = each("/devices", "/pairings", "/feeds")
-  slowed_by = each(15s, 90s)
-  with_server(() => {
-    installer = set_up_venue()
-    _ = installer.post("/feeds", main.feed_body("Hall", 1, [(3, none)]))
-    technicians = List.filled_by(4, i => main.add_technician(installer, "technician{i}"))
-    alone = installer.get(path)
-    tasks.all(
-      () => hold_up_sets(slowed_by),
-      () => {
-        _ = tasks.sleep(1s)
-        replies = tasks.map_index(12, i => technicians[i % 4].with_timeout(3m).get(path))
-        pages = replies.count(reply => reply.status() == 200 and reply.body == alone.body)
-        busy = replies.count(reply => reply.status() == 429 and reply.text_at("code") == "busy")
-        expect (pages, busy) == if slowed_by < 20s { (12, 0) } else { (8, 4) }
-      },
-    )
-  })
-}
