@@ -48,20 +48,25 @@ pub fn parse(filter: Str) -> Filter {
 const limits = db_query.Limits { max_relations: 20 }
 
 // Fails with 400 if the filter or the order doesn't fit a device's fields, or would cost too much.
+// Only the first fault is reported, so callers would notice if these steps changed places.
 pub fn matching(technician: Technician, filter: Filter, sort: [Sort] = []) -> db_query.Query {
-  if has_unknown_kind(filter) { fail error.bad_request(`kind must be "source" or "monitor"`) }
+  // A misspelt kind is a fault whatever else the filter has, so this needs no query.
+  check_kinds(filter)
   query = db_query.build("devices", filter, sort, name => table_for(technician, name), limits)
-  if relation_depth(filter) > 1 {
-    fail error.bad_request(
-      "modes can't be compared with each other. To test one, write modes.any(width < height)"
-    )
-  }
 
+  // This blames `modes`, so it waits until `build` has refused any other relation, as in
+  // `a.b.c = 1`.
+  check_modes_not_nested(filter)
   query
 }
 
-// Such a test would quietly pass no device, or every one. `depth` is how many relations it's
-// inside.
+// A test against any other text would quietly pass no device, or every one.
+fn check_kinds(filter: Filter) {
+  if has_unknown_kind(filter) { fail error.bad_request(`kind must be "source" or "monitor"`) }
+}
+
+// A Filter has no case for `!=` or `not in`. They're parsed as `:none_of` around an `:equal` or a
+// `:one_of`, so this finds them too. `depth` is how many relations the filter is inside.
 fn has_unknown_kind(filter: Filter, depth: Size = 0) -> Bool {
   kind = filters.Name { text: "kind", levels_up: depth }
   match filter {
@@ -81,6 +86,14 @@ fn has_unknown_kind(filter: Filter, depth: Size = 0) -> Bool {
 fn is_unknown_kind(value: Value) -> Bool { value is :text(text) and Kind.from_name(text) is none }
 
 // A mention of `modes` inside another is run again for each mode, so their costs multiply.
+fn check_modes_not_nested(filter: Filter) {
+  if relation_depth(filter) > 1 {
+    fail error.bad_request(
+      "modes can't be compared with each other. To test one, write modes.any(width < height)"
+    )
+  }
+}
+
 fn relation_depth(filter: Filter) -> Int {
   match filter {
     :all_of(parts) | :any_of(parts) | :none_of(parts) => {

@@ -259,6 +259,7 @@ test "a misspelt kind is reported before an unknown field, and that before compa
     expect is_refused_for_its_kind(search_for(installer, `colour = 1 and kind = "screen"`))
     expect search_for(installer, "modes.width < modes.depth").text_at("error")
       == "there's no field named depth"
+    expect search_for(installer, "a.b.c = 1").text_at("error") == "there's no relation named a"
   })
 }
 
