@@ -113,23 +113,19 @@ pub fn negotiate(source: Capabilities, monitor: Capabilities) -> Outcome {
       }
   }
 
-  ceiling = min(source.max_pixel_clock_khz, monitor.max_pixel_clock_khz)
-  may_reduce = source.accepts_reduced_blanking and monitor.accepts_reduced_blanking
-  var best: Signal? = none
-  for mode, source_clocks in source.offers.clocks {
-    monitor_clocks = monitor.offers.clocks.get(mode) else continue
-    signal = fit(mode, source_clocks.merge(monitor_clocks), may_reduce, ceiling) else continue
-    if best is some(leader) and not signal.outranks(leader) { continue }
-    best = signal
+  limits = Limits {
+    source_khz: source.max_pixel_clock_khz,
+    monitor_khz: monitor.max_pixel_clock_khz,
+    may_reduce: source.accepts_reduced_blanking and monitor.accepts_reduced_blanking,
   }
 
-  if best is some(chosen) { return :agreed(chosen) }
-  has_common_mode = source.offers.clocks.any((mode, _) => monitor.offers.clocks.has(mode))
-  :no_mode(Mismatch {
-    reason: if has_common_mode { :over_ceiling } else { :nothing_in_common },
-    source_max_pixel_clock_khz: source.max_pixel_clock_khz,
-    monitor_max_pixel_clock_khz: monitor.max_pixel_clock_khz,
+  best = best_signal(source.offers, (mode, source_clocks) => {
+    given = source_clocks.merge(try monitor.offers.clocks.get(mode))
+    limits.fit(mode, blanking => given.khz(blanking) else mode.pixel_clock_khz(blanking))
   })
+
+  if best is some(chosen) { return :agreed(chosen) }
+  :no_mode(limits.mismatch(source.offers, mode => monitor.offers.clocks.has(mode)))
 }
 
 // However its modes are repeated, no entry that either device sent gives the chosen mode and
@@ -153,21 +149,63 @@ pub proof fn heeds_every_entry(
   }
 }
 
+// ## The steps of a choice
+// splitter.negotiate takes the same ones, and differs in how it finds its limits and its clocks.
+
+// The lowest ceiling at each end, and whether every device accepts reduced blanking.
+pub data Limits { source_khz: Kilohertz, monitor_khz: Kilohertz, may_reduce: Bool }
+
 // Returns the mode with the most preferred blanking that fits. Reduced blanking is the slower of
 // the two for most modes, but not for the narrowest, so standard blanking may fit where it doesn't.
-fn fit(mode: Mode, given: GivenClocks, may_reduce: Bool, ceiling: Kilohertz) -> Signal? {
-  if may_reduce and fit_blanking(mode, given, :reduced, ceiling) is some(signal) { return signal }
-  fit_blanking(mode, given, :standard, ceiling)
+// `clock_khz` returns none if some device doesn't offer the mode.
+pub fn Limits.fit(self, mode: Mode, clock_khz: fn(Blanking) -> Int?) -> Signal? {
+  if @may_reduce and @fit_blanking(mode, :reduced, try clock_khz(:reduced)) is some(signal) {
+    return signal
+  }
+
+  @fit_blanking(mode, :standard, try clock_khz(:standard))
 }
 
-fn fit_blanking(mode: Mode, given: GivenClocks, blanking: Blanking, ceiling: Kilohertz) -> Signal? {
-  pixel_clock_khz = given.khz(blanking) else mode.pixel_clock_khz(blanking)
-  if pixel_clock_khz <= ceiling { Signal { mode, blanking, pixel_clock_khz } } else { none }
+fn Limits.fit_blanking(self, mode: Mode, blanking: Blanking, pixel_clock_khz: Int) -> Signal? {
+  if pixel_clock_khz > min(@source_khz, @monitor_khz) { return none }
+  Signal { mode, blanking, pixel_clock_khz }
+}
+
+// Tries each of the source's modes. `signal_for` returns none for one that can't be used.
+pub fn best_signal(source: Offers, signal_for: fn(Mode, GivenClocks) -> Signal?) -> Signal? {
+  claim if result is some(chosen) {
+    any mode, given in source.clocks { signal_for(mode, given) == chosen }
+  }
+
+  claim every mode, given in source.clocks {
+    if signal_for(mode, given) is some(signal) {
+      result is some(chosen) and not beats(signal.mode, signal.blanking, chosen)
+    }
+  }
+
+  var best: Signal? = none
+  for mode, source_clocks in source.clocks {
+    signal = signal_for(mode, source_clocks) else continue
+    if best is some(leader) and not signal.outranks(leader) { continue }
+    best = signal
+  }
+
+  best
+}
+
+// Says why none of the source's modes can be used.
+pub fn Limits.mismatch(self, source: Offers, monitors_offer: fn(Mode) -> Bool) -> Mismatch {
+  has_common_mode = source.clocks.any((mode, _) => monitors_offer(mode))
+  Mismatch {
+    reason: if has_common_mode { :over_ceiling } else { :nothing_in_common },
+    source_max_pixel_clock_khz: @source_khz,
+    monitor_max_pixel_clock_khz: @monitor_khz,
+  }
 }
 
 // The width settles the last ties, so that the order in which a device lists its modes never
 // matters.
-pub fn Signal.outranks(self, other: Signal) -> Bool { @rank() > other.rank() }
+fn Signal.outranks(self, other: Signal) -> Bool { @rank() > other.rank() }
 
 fn Signal.rank(self) -> (Int, Int, Bool, Int) {
   (@mode.area(), @mode.refresh_hz.units, @blanking == :reduced, @mode.width)

@@ -4,7 +4,7 @@ must not panic
 part splitter_proofs
 
 import ./negotiation {
-  Capabilities, Kilohertz, Mismatch, Outcome, Signal, beats, can_use, pair_clock,
+  Capabilities, Kilohertz, Limits, Outcome, Signal, beats, can_use, pair_clock,
 }
 import ./timing { Blanking, Mode }
 
@@ -101,37 +101,21 @@ pub fn negotiate(run: Run) -> Outcome {
     }
   }
 
-  source_ceiling = lowered(run.source.max_pixel_clock_khz, run.splitter_khz)
-  monitor_ceiling = lowest_ceiling(run.branches)
-  ceiling = min(source_ceiling, monitor_ceiling)
-  may_reduce = run.source.accepts_reduced_blanking
-    and run.branches.all(branch => branch.monitor.accepts_reduced_blanking)
-
-  var best: Signal? = none
-  for mode, _ in run.source.offers.clocks {
-    invariant every done, _ in run.source.offers.clocks {
-      every blanking: Blanking {
-        if not _rest.has(done) and fits(run, done, blanking) {
-          best is some(leader) and not beats(done, blanking, leader)
-        }
-      }
-    }
-
-    signal = fit(run, mode, may_reduce, ceiling) else continue
-    if best is some(leader) and not signal.outranks(leader) { continue }
-    best = signal
+  limits = Limits {
+    source_khz: lowered(run.source.max_pixel_clock_khz, run.splitter_khz),
+    monitor_khz: lowest_ceiling(run.branches),
+    may_reduce: run.source.accepts_reduced_blanking
+      and run.branches.all(branch => branch.monitor.accepts_reduced_blanking),
   }
 
-  if best is some(chosen) { return :agreed(chosen) }
-  has_common_mode = run.source.offers.clocks.any((mode, _) => {
-    run.branches.all(branch => branch.monitor.offers.clocks.has(mode))
+  best = negotiation.best_signal(run.source.offers, (mode, _) => {
+    limits.fit(mode, blanking => highest_clock(run, mode, blanking))
   })
 
-  :no_mode(Mismatch {
-    reason: if has_common_mode { :over_ceiling } else { :nothing_in_common },
-    source_max_pixel_clock_khz: source_ceiling,
-    monitor_max_pixel_clock_khz: monitor_ceiling,
-  })
+  if best is some(chosen) { return :agreed(chosen) }
+  :no_mode(limits.mismatch(run.source.offers, mode => {
+    run.branches.all(branch => branch.monitor.offers.clocks.has(mode))
+  }))
 }
 
 fn lowered(ceiling: Kilohertz, limit: Kilohertz?) -> Kilohertz { min(ceiling, limit else ceiling) }
@@ -151,17 +135,6 @@ fn lowest_ceiling(branches: Branches) -> Kilohertz {
   }
 
   lowest
-}
-
-// Returns the mode with the most preferred blanking that fits.
-fn fit(run: Run, mode: Mode, may_reduce: Bool, ceiling: Kilohertz) -> Signal? {
-  if may_reduce and fit_blanking(run, mode, :reduced, ceiling) is some(signal) { return signal }
-  fit_blanking(run, mode, :standard, ceiling)
-}
-
-fn fit_blanking(run: Run, mode: Mode, blanking: Blanking, ceiling: Kilohertz) -> Signal? {
-  pixel_clock_khz = try highest_clock(run, mode, blanking)
-  if pixel_clock_khz <= ceiling { Signal { mode, blanking, pixel_clock_khz } } else { none }
 }
 
 // Returns none unless every device offers the mode. Each pair's clock is found by itself. Merging
