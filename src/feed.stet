@@ -1,9 +1,10 @@
 // A source that feeds several monitors, with the mode that they'd all get.
 must not panic
 
+import format
 import json { Json }
 import sql { Row }
-import ./negotiation { Capabilities, Kilohertz, Mismatch, Signal }
+import ./negotiation { Capabilities, Kilohertz, Outcome }
 import ./splitter { Branch, Run }
 import ./timing { Mode }
 
@@ -35,13 +36,28 @@ pub data Feed is Row { id: Int, patch: Patch }
 // Capability sets by device id. A device that hasn't registered has none.
 pub type Sets = Map<Int, Frozen<Capabilities>>
 
-pub data Unregistered { device_ids: List<Int> }
+// `outcome` is here so that this is written in the same form as a pairing's Outcome.
+pub data Unregistered is Json { outcome: Literal = "not_registered", device_ids: List<Int> }
 
-// The first two cases are written just as a pairing's are.
-pub type Outcome = agreed(Signal) | no_mode(Mismatch) | not_registered(Unregistered)
-pub Outcome is Json { tag = :member("outcome") }
+// A feed only has an outcome once all of its devices have registered.
+pub type FeedResult = negotiated(Outcome) | not_registered(Unregistered)
 
-pub data ShownOutput { monitor_id: Int, max_pixel_clock_khz: Kilohertz?, alone: Outcome }
+// Each case is written as the object that it holds. `tag = :untagged` refuses two objects, since a
+// reader couldn't tell them apart, but a result is never read.
+pub FeedResult is Json {
+  fn put_to(self, edit out: json.Out, depth: format.Levels) {
+    match self {
+      :negotiated(outcome) => Json.put_to(outcome, edit out, depth)
+      :not_registered(waiting) => Json.put_to(waiting, edit out, depth)
+    }
+  }
+
+  fn get_from<I: format.Reader of json.In>(edit _input: I, _depth: format.Levels) -> FeedResult? {
+    none
+  }
+}
+
+pub data ShownOutput { monitor_id: Int, max_pixel_clock_khz: Kilohertz?, alone: FeedResult }
 pub ShownOutput is Json { writes_null = true }
 
 pub data ShownFeed {
@@ -50,17 +66,17 @@ pub data ShownFeed {
   source_id: Int,
   max_pixel_clock_khz: Kilohertz?,
   monitors: List<ShownOutput>,
-  result: Outcome,
+  result: FeedResult,
 }
 
 pub ShownFeed is Json { writes_null = true }
 
 pub fn Feed.show(self, sets: Sets) -> ShownFeed {
-  claim result.id == @id and result.result == @patch.outcome(@patch.monitors.value, sets)
+  claim result.id == @id and result.result == @patch.result_for(@patch.monitors.value, sets)
   claim result.monitors.size == @patch.monitors.value.size
     and every i, output in @patch.monitors.value {
       result.monitors[i].monitor_id == output.monitor_id
-        and result.monitors[i].alone == @patch.outcome([output], sets)
+        and result.monitors[i].alone == @patch.result_for([output], sets)
     }
 
   Patch { name, source_id, max_pixel_clock_khz, monitors } = @patch
@@ -72,25 +88,22 @@ pub fn Feed.show(self, sets: Sets) -> ShownFeed {
     monitors: monitors.value.map(output => ShownOutput {
       monitor_id: output.monitor_id,
       max_pixel_clock_khz: output.max_pixel_clock_khz,
-      alone: @patch.outcome([output], sets),
+      alone: @patch.result_for([output], sets),
     }),
-    result: @outcome(sets),
+    result: @result(sets),
   }
 }
 
-fn Feed.outcome(self, sets: Sets) -> Outcome { @patch.outcome(@patch.monitors.value, sets) }
+fn Feed.result(self, sets: Sets) -> FeedResult { @patch.result_for(@patch.monitors.value, sets) }
 
 spec fn is_missing(id: Int, source_id: Int, outputs: [Output], sets: Sets) -> Bool {
   not sets.has(id) and (id == source_id or any output in outputs { output.monitor_id == id })
 }
 
 // The result if the feed's source and splitter had just these outputs.
-fn Patch.outcome(self, outputs: Outputs, sets: Sets) -> Outcome {
+fn Patch.result_for(self, outputs: Outputs, sets: Sets) -> FeedResult {
   claim match result {
-    :agreed(signal) =>
-      @run(outputs, sets) is some(run) and splitter.negotiate(run) == :agreed(signal)
-    :no_mode(mismatch) =>
-      @run(outputs, sets) is some(run) and splitter.negotiate(run) == :no_mode(mismatch)
+    :negotiated(outcome) => @run(outputs, sets) is some(run) and splitter.negotiate(run) == outcome
     :not_registered(waiting) => waiting.device_ids.size > 0
       and waiting.device_ids.is_sorted()
       and every id: Int {
@@ -103,10 +116,7 @@ fn Patch.outcome(self, outputs: Outputs, sets: Sets) -> Outcome {
     return :not_registered(Unregistered { device_ids: ids.filter(id => not sets.has(id)).sorted() })
   }
 
-  match splitter.negotiate(run) {
-    :agreed(signal) => :agreed(signal)
-    :no_mode(mismatch) => :no_mode(mismatch)
-  }
+  :negotiated(splitter.negotiate(run))
 }
 
 // Returns none if any of the devices hasn't registered.
@@ -138,16 +148,11 @@ fn Patch.run(self, outputs: Outputs, sets: Sets) -> Run? {
 
 // ## Pages
 
-// A feed with no mode, or with a device that hasn't registered, is below every target.
-fn Outcome.is_below(self, target: Mode) -> Bool {
-  claim result
-    == not (self is :agreed(signal)
-      and signal.mode.width * signal.mode.height >= target.width * target.height
-      and (signal.mode.width * signal.mode.height > target.width * target.height
-        or signal.mode.refresh_hz >= target.refresh_hz))
-
-  :agreed(signal) = self else return true
-  signal.is_below(target)
+fn FeedResult.is_below(self, target: Mode) -> Bool {
+  match self {
+    :negotiated(outcome) => outcome.is_below(target)
+    :not_registered(_) => true
+  }
 }
 
 // `next` is the id of the last feed that was looked at, or none if there are no more.
@@ -159,8 +164,9 @@ spec fn ids_rise(feeds: [Feed]) -> Bool {
   }
 }
 
-spec fn is_wanted(result: Outcome, target: Mode?) -> Bool {
-  if target is some(mode) { result.is_below(mode) }
+// A feed with a device that hasn't registered is wanted whatever the target.
+spec fn is_wanted(result: FeedResult, target: Mode?) -> Bool {
+  if target is some(mode) and result is :negotiated(outcome) { outcome.is_below(mode) }
 }
 
 // Looks at up to `room` of the feeds, for the first `limit` that are below the target if there is
@@ -182,7 +188,7 @@ pub fn page(feeds: [Feed], sets: Sets, target: Mode?, room: Size, limit: Size) -
         if result.next is some(last) { listed.id <= last }
       })
       and every feed in feeds {
-        if is_wanted(feed.outcome(sets), target)
+        if is_wanted(feed.result(sets), target)
             and (if result.next is some(last) { feed.id <= last }) {
           any listed in result.items { listed.id == feed.id }
         }
@@ -202,7 +208,7 @@ pub fn page(feeds: [Feed], sets: Sets, target: Mode?, room: Size, limit: Size) -
   var items = List<ShownFeed>()
   for i, feed in feeds {
     if i == room or items.size == limit { return Page { items, next: feeds[i - 1].id } }
-    if target is some(mode) and not feed.outcome(sets).is_below(mode) { continue }
+    if target is some(mode) and not feed.result(sets).is_below(mode) { continue }
     items.push(feed.show(sets))
   }
 

@@ -26,7 +26,7 @@ test "a feed shows what was saved, with a result for each monitor and for them a
       + "}"
 }
 
-fn waiting_for(device_ids: List<Int>) -> Outcome { :not_registered(Unregistered { device_ids }) }
+fn waiting_for(device_ids: List<Int>) -> FeedResult { :not_registered(Unregistered { device_ids }) }
 
 test "the devices that haven't registered are named in order, the source among them" {
   hall = feed_of(5, [Output { monitor_id: 9 }, Output { monitor_id: 7 }, Output { monitor_id: 2 }])

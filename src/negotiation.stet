@@ -211,7 +211,17 @@ fn Signal.rank(self) -> (Int, Int, Bool, Int) {
   (@mode.area(), @mode.refresh_hz.units, @blanking == :reduced, @mode.width)
 }
 
-// Modes are ranked as they are when one is chosen, but only by area and refresh.
-pub fn Signal.is_below(self, target: Mode) -> Bool {
-  (@mode.area(), @mode.refresh_hz.units) < (target.area(), target.refresh_hz.units)
+// ## Targets
+
+// Modes are ranked as they are when one is chosen, but only by area and refresh. Having no mode is
+// below every target.
+pub fn Outcome.is_below(self, target: Mode) -> Bool {
+  claim result
+    == not (self is :agreed(signal)
+      and signal.mode.width * signal.mode.height >= target.width * target.height
+      and (signal.mode.width * signal.mode.height > target.width * target.height
+        or signal.mode.refresh_hz >= target.refresh_hz))
+
+  :agreed(Signal { mode, .. }) = self else return true
+  (mode.area(), mode.refresh_hz.units) < (target.area(), target.refresh_hz.units)
 }

@@ -26,18 +26,6 @@ pub fn pair(source: Side, monitor: Side) -> Pairing {
   }
 }
 
-// A pairing with no mode is below every target.
-fn Pairing.is_below(self, target: Mode) -> Bool {
-  claim result
-    == not (@result is :agreed(signal)
-      and signal.mode.width * signal.mode.height >= target.width * target.height
-      and (signal.mode.width * signal.mode.height > target.width * target.height
-        or signal.mode.refresh_hz >= target.refresh_hz))
-
-  :agreed(signal) = @result else return true
-  signal.is_below(target)
-}
-
 // A place in the list of all pairings, which is in order of source and then of monitor.
 pub data Position { source_id: Int, monitor_id: Int }
 pub Position is Ordered
@@ -83,7 +71,7 @@ fn first_wanted(
   claim if in_order(sources) and in_order(monitors) { in_order_and_once_each(result) }
   claim every listed in result {
     position(listed.source, listed.monitor) > after
-      and (if target is some(mode) { listed.is_below(mode) })
+      and (if target is some(mode) { listed.result.is_below(mode) })
       and any source in sources {
         any monitor in monitors { listed == pair(source, monitor) }
       }
@@ -93,7 +81,7 @@ fn first_wanted(
   claim every i in 0..sources.size {
     every j in 0..monitors.size {
       if position(sources[i].label, monitors[j].label) > after
-          and (if target is some(mode) { pair(sources[i], monitors[j]).is_below(mode) })
+          and (if target is some(mode) { pair(sources[i], monitors[j]).result.is_below(mode) })
           and not result.has(pair(sources[i], monitors[j])) {
         result.size == limit
           and if in_order(sources) and in_order(monitors) {
@@ -121,7 +109,7 @@ fn first_wanted(
       if found.size == limit { return found }
       if position(source.label, monitor.label) <= after { continue }
       pairing = pair(source, monitor)
-      if target is some(mode) and not pairing.is_below(mode) { continue }
+      if target is some(mode) and not pairing.result.is_below(mode) { continue }
       found.push(pairing)
     }
   }
@@ -162,7 +150,7 @@ fn ids_rise(sides: [Side]) -> Bool {
 }
 
 spec fn is_wanted(pairing: Pairing, target: Mode?) -> Bool {
-  if target is some(mode) { pairing.is_below(mode) }
+  if target is some(mode) { pairing.result.is_below(mode) }
 }
 
 // Whether `listed` has just the wanted pairings that are past `after`, up to and including `end` if
