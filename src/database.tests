@@ -1,7 +1,5 @@
 import sql
-import server/db
 import server/scenarios { as_user }
-import server/test_db
 import ./main { TestDevice }
 
 with scenarios
@@ -27,41 +25,35 @@ const rows_without_clocks: [Sql] = [
 
 // The replies are the ones that that program gave.
 test "a database from before given clocks keeps its devices, keys and answers" {
-  test_db.run(
-    main.main,
-    Migrations.steps[..8],
-    settings: main.installer_settings,
-    inserts: rows_without_clocks,
-    () => {
-      installer = main.log_in("installer")
-      expect installer.get("/devices/1").body
-        == `{"id":1,"name":"Stage","kind":"source","accepts_reduced_blanking":true,`
-          + `"max_pixel_clock_khz":165000,"registered_at":"2027-01-07T13:06:43.264115Z","modes":[`
-          + `{"width":1600,"height":900,"refresh_hz":60.000},`
-          + `{"width":1280,"height":720,"refresh_hz":60.000},`
-          + `{"width":1920,"height":1080,"refresh_hz":59.940}]}`
-      expect installer.get("/pairings").body
-        == `{"items":[{"source":{"id":1,"name":"Stage"},"monitor":{"id":2,"name":"Foyer"},"result":`
-          + `{"outcome":"agreed","mode":{"width":1600,"height":900,"refresh_hz":60.000},`
-          + `"blanking":"reduced","pixel_clock_khz":97750}},`
-          + `{"source":{"id":1,"name":"Stage"},"monitor":{"id":3,"name":"Bar"},"result":`
-          + `{"outcome":"no_mode","reason":"over_ceiling",`
-          + `"source_max_pixel_clock_khz":165000,"monitor_max_pixel_clock_khz":140000}}]}`
+  main.run_scene(migrations: Migrations.steps[..8], inserts: rows_without_clocks, () => {
+    installer = main.log_in("installer")
+    expect installer.get("/devices/1").body
+      == `{"id":1,"name":"Stage","kind":"source","accepts_reduced_blanking":true,`
+        + `"max_pixel_clock_khz":165000,"registered_at":"2027-01-07T13:06:43.264115Z","modes":[`
+        + `{"width":1600,"height":900,"refresh_hz":60.000},`
+        + `{"width":1280,"height":720,"refresh_hz":60.000},`
+        + `{"width":1920,"height":1080,"refresh_hz":59.940}]}`
+    expect installer.get("/pairings").body
+      == `{"items":[{"source":{"id":1,"name":"Stage"},"monitor":{"id":2,"name":"Foyer"},"result":`
+        + `{"outcome":"agreed","mode":{"width":1600,"height":900,"refresh_hz":60.000},`
+        + `"blanking":"reduced","pixel_clock_khz":97750}},`
+        + `{"source":{"id":1,"name":"Stage"},"monitor":{"id":3,"name":"Bar"},"result":`
+        + `{"outcome":"no_mode","reason":"over_ceiling",`
+        + `"source_max_pixel_clock_khz":165000,"monitor_max_pixel_clock_khz":140000}}]}`
 
-      key = "device_7ff437ac10e756cb101851d0b832cc53"
-      foyer = TestDevice {
-        id: 2,
-        client: as_user("Foyer").with_header("authorization", "Bearer {key}"),
-      }
+    key = "device_7ff437ac10e756cb101851d0b832cc53"
+    foyer = TestDevice {
+      id: 2,
+      client: as_user("Foyer").with_header("authorization", "Bearer {key}"),
+    }
 
-      expect main.register(foyer, ["1280x720@60"], 100_000, true).status() == 204
-      expect installer.get("/pairings/1/2").int_at("result.pixel_clock_khz") == 64_000
+    expect main.register(foyer, ["1280x720@60"], 100_000, true).status() == 204
+    expect installer.get("/pairings/1/2").int_at("result.pixel_clock_khz") == 64_000
 
-      // It's from before feeds too.
-      hall = installer.post("/feeds", main.feed_body("Hall", 1, [(2, none)]))
-      expect hall.json_at("result") == installer.get("/pairings/1/2").json_at("result")
-    },
-  )
+    // It's from before feeds too.
+    hall = installer.post("/feeds", main.feed_body("Hall", 1, [(2, none)]))
+    expect hall.json_at("result") == installer.get("/pairings/1/2").json_at("result")
+  })
 }
 
 const rows_without_undo: [Sql] = [
@@ -71,13 +63,7 @@ const rows_without_undo: [Sql] = [
 ]
 
 fn with_feed_from_before_undo(scene: fn()) {
-  test_db.run(
-    main.main,
-    Migrations.steps[..9],
-    settings: main.installer_settings,
-    inserts: rows_without_undo,
-    scene,
-  )
+  main.run_scene(migrations: Migrations.steps[..9], inserts: rows_without_undo, scene)
 }
 
 test "a feed from before undo has nothing to undo, until it's replaced" {
@@ -97,15 +83,11 @@ test "a replacement by a build from before undo leaves no outdated patch to go b
   with_feed_from_before_undo(() => {
     installer = main.log_in("installer")
     expect installer.put("/feeds/1", main.feed_body("Gala", 1, [(2, none)])).status() == 204
-    with db.Pool = db.new_pool(), db.Db = test_db.of_scene() {
-      db.transaction(tx => {
-        tx.execute(
-          "update feed set name = 'Talk', source_id = 1, max_pixel_clock_khz = null where id = 1"
-        )
-        tx.execute("delete from feed_monitor where feed_id = 1")
-        tx.execute("insert into feed_monitor values (1, 0, 3, null)")
-      })
-    }
+    main.run_sql([
+      "update feed set name = 'Talk', source_id = 1, max_pixel_clock_khz = null where id = 1",
+      "delete from feed_monitor where feed_id = 1",
+      "insert into feed_monitor values (1, 0, 3, null)",
+    ])
 
     expect installer.post("/feeds/1/undo", "").text_at("code") == "nothing_to_undo"
     expect installer.get("/feeds/1").text_at("name") == "Talk"

@@ -1,7 +1,7 @@
 import sim
 import tasks
 import server/scenarios { anonymous }
-import ./main { log_in, with_rows, with_server }
+import ./main { log_in, with_server }
 
 with scenarios
 
@@ -21,7 +21,7 @@ test "of three enrollments at once, only one gets the last place" {
   inserts: [Sql] = [
     "insert into device (name, kind) select n, 'source' from generate_series(1, 1999) n",
   ]
-  with_rows(inserts, () => {
+  main.run_scene(inserts: inserts, () => {
     installer = log_in("installer")
     replies = tasks.map_index(3, i => main.enroll(installer, "Camera {i}", "source"))
     expect replies.count(reply => reply.status() == 201) == 1

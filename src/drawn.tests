@@ -241,17 +241,3 @@ pub fn narrowing(
 
   query
 }
-
-// Follows `next` to the end, and returns each item's JSON.
-pub fn all_items(client: TestClient, path: Str, limit: Int) -> List<Text> {
-  var items = List<Text>(), after = ""
-  for _ in 0..100 {
-    page = client.get("{path}&limit={limit}&after={after}")
-    expect page.int_at("items.size") <= limit
-    for i in 0..page.int_at("items.size") { items.push(page.json_at("items.{i}")) }
-    if not page.body.contains(`"next"`) { return items }
-    after = page.text_at("next")
-  }
-
-  panic("the pages of {path} don't end")
-}

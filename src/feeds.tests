@@ -4,7 +4,7 @@ import sim
 import sql
 import server/scenarios { Reply, TestClient, kill, start }
 import ./drawn { Device }
-import ./main { TestDevice, add_device, feed_body, register, with_server }
+import ./main { TestDevice, add_device, feed_body, register, summary, with_server }
 import ./pairings { Choice }
 import ./timing { Blanking }
 
@@ -49,21 +49,6 @@ pub fn add_feed(installer: TestClient, body: Str) -> Reply {
   expect added.status() == 201
   expect installer.get("/feeds/{added.int_at("id")}").body == added.body
   added
-}
-
-pub fn summary(shown: Reply, at: Str = "result") -> Text {
-  match shown.text_at("{at}.outcome") {
-    "agreed" => {
-      size = "{shown.int_at("{at}.mode.width")}x{shown.int_at("{at}.mode.height")}"
-      refresh = shown.json_at("{at}.mode.refresh_hz").replace(".000", "")
-      "{size}@{refresh} {shown.text_at("{at}.blanking")} {shown.int_at("{at}.pixel_clock_khz")}"
-    }
-    "no_mode" => {
-      ceilings = ["source", "monitor"].map(side => shown.json_at("{at}.{side}_max_pixel_clock_khz"))
-      "{shown.text_at("{at}.reason")} {ceilings.join(" ")}"
-    }
-    else => shown.json_at(at)
-  }
 }
 
 fn each_alone(shown: Reply) -> List<Text> {
@@ -179,7 +164,7 @@ test "a feed can be planned before its devices have registered" {
 // ## Listing
 
 fn listed_ids(client: TestClient, below: Str, limit: Int) -> List<Int> {
-  drawn.all_items(client, "/feeds?below={below}", limit)
+  main.all_items(client, "/feeds?below={below}", limit)
     .map(item => json.parse(item).at("id").int() catch _ { panic("a feed has no id") })
 }
 
@@ -203,7 +188,7 @@ test "the feeds below a target are listed once each, whatever the page size" {
       for limit in [1, 2, 3, 100] { expect listed_ids(ann, target, limit) == expected }
     }
 
-    expect drawn.all_items(ann, "/feeds?below=", 3) == bodies
+    expect main.all_items(ann, "/feeds?below=", 3) == bodies
     _ = add_feed(installer, feed_body("Too slow", stage_id, [(wall_id, 1)]))
     expect listed_ids(ann, "1x1", 1) == [4, 5]
     for field in ["below", "after", "limit"] {
@@ -228,7 +213,7 @@ const full_venue: [Sql] = [
 ]
 
 test "no feed is lost between the requests that a full venue needs" {
-  main.with_rows(full_venue, () => {
+  main.run_scene(inserts: full_venue, () => {
     installer = main.log_in("installer")
     expect installer.get("/feeds?below=1x1&after=1000").body == `{"items":[],"next":"1500"}`
     for limit in [1, 2, 100] {
@@ -346,13 +331,13 @@ test "in a drawn venue, each feed and each list of them is the plain answer" (se
       latest[id] = PlainResult { choice: planned.plain_result().choice, body: shown.body }
     }
 
-    expect drawn.all_items(installer, "/feeds?below=", 5) == latest.map((_, plain) => plain.body)
+    expect main.all_items(installer, "/feeds?below=", 5) == latest.map((_, plain) => plain.body)
     for _ in 0..3 {
       (target, counts_refresh) = (drawn.pick(edit rng, drawn.modes), rng.chance(0.7))
       below = if counts_refresh { drawn.written(target) } else { "{target.width}x{target.height}" }
       expected =
         latest.values().filter(plain => pairings.falls_short(plain.choice, target, counts_refresh))
-      expect drawn.all_items(installer, "/feeds?below={below}", drawn.pick(edit rng, [2, 3, 100]))
+      expect main.all_items(installer, "/feeds?below={below}", drawn.pick(edit rng, [2, 3, 100]))
         == expected.map(plain => plain.body)
     }
   })

@@ -1,18 +1,13 @@
 // Replacing the installer, by starting the server with another name.
 import json
 import net
-import server/db { Schema }
 import server/scenarios { TestClient, start }
 import server/test_db
-import ./database
 import ./main { listed, log_in, password, try_log_in }
 
 with scenarios
 
-fn with_ann_as_installer(scene: fn()) {
-  settings: [Str] = ["INSTALLER_NAME=ann", "INSTALLER_PASSWORD={password}"]
-  test_db.run(main.main, database.Migrations.steps, settings: settings, scene)
-}
+fn with_ann_as_installer(scene: fn()) { main.run_scene(installer_name: "ann", scene) }
 
 fn restart_as(name: Str, first_password: Str = password) {
   start(["INSTALLER_NAME={name}", "INSTALLER_PASSWORD={first_password}"])
@@ -101,9 +96,7 @@ test "old settings add nobody, even once the person whom they name has been remo
 // A build from before this rule added an installer, and left the earlier ones as they were.
 fn add_installer_as_older_build(name: Str) {
   _ = main.add_technician(log_in("ann"), name)
-  with db.Pool = db.new_pool(), db.Db = test_db.of_scene() {
-    _ = db.execute("update st_member set role = 1 where name = {name}")
-  }
+  main.run_sql(["update st_member set role = 1 where name = {name}"])
 }
 
 test "two installers that an older build left both become technicians" {

@@ -1,5 +1,6 @@
 import random { Rng }
 import sim
+import sql
 import tasks
 import server/db
 import server/scenarios
@@ -129,35 +130,20 @@ test "each list reads every name that it takes, and refuses one that's sent twic
 
 // ## Taking turns
 
+type TableName {}
+
 // Statements take none of a scene's time, so a lock stands in for a slow one: for this long, a
-// request that names a saved search waits in the database.
-fn hold_up_saved_searches(time: Duration) {
-  with db.Pool = db.new_pool(), db.Db = test_db.of_scene() {
-    _ = db.execute("alter table saved_search rename to held_up")
-    _ = db.execute(
-      "create view saved_search as select held_up.* from held_up, pg_advisory_xact_lock_shared(7)"
-    )
-  }
-
-  hold_lock(time)
-}
-
-// The same for any request that reads a capability set.
-fn hold_up_sets(time: Duration) {
-  with db.Pool = db.new_pool(), db.Db = test_db.of_scene() {
-    _ = db.execute("alter table capability_set rename to held_up")
-    _ = db.execute(
-      "create view capability_set as select held_up.* from held_up, pg_advisory_xact_lock_shared(7)"
-    )
-  }
-
-  hold_lock(time)
-}
-
-fn hold_lock(time: Duration) {
-  with db.Pool = db.new_pool(), db.Db = test_db.of_scene() {
+// request that reads the table waits in the database.
+fn hold_up(table_name: sql.Fragment<TableName>, time: Duration) {
+  main.run_sql([
+    "alter table {table_name} rename to held_up",
+    "create view {table_name} as select held_up.* from held_up, pg_advisory_xact_lock_shared(7)",
     // The pool would close a connection that it saw take this lock.
-    _ = db.execute("create view take_lock as select pg_advisory_lock(7)::text")
+    "create view take_lock as select pg_advisory_lock(7)::text",
+  ])
+
+  // The lock belongs to a connection, which `run_sql` wouldn't keep open.
+  with db.Pool = db.new_pool(), db.Db = test_db.of_scene() {
     _ = db.execute("select * from take_lock")
     _ = tasks.sleep(time)
     _ = db.execute("select pg_advisory_unlock(7)")
@@ -172,7 +158,7 @@ test "one technician's slow searches don't hold up anyone else" {
     camera = main.add_device(installer, "Camera", "source")
     _ = main.save_search(ann, "slow", "modes.height = 2160")
     tasks.all(
-      () => hold_up_saved_searches(10s),
+      () => hold_up("saved_search", 10s),
       () => {
         _ = tasks.sleep(1s)
         began = Clock.monotonic()
@@ -197,7 +183,7 @@ test "a list of feeds waits for its turn with the other lists, but one feed does
     ann = main.add_technician(installer, "ann")
     _ = main.save_search(ann, "slow", "")
     tasks.all(
-      () => hold_up_saved_searches(25s),
+      () => hold_up("saved_search", 25s),
       () => {
         _ = tasks.sleep(1s)
         expect tasks.map_index(3, _ => ann.get("/devices?search=slow").status()) == [200, 200, 200]
@@ -218,7 +204,7 @@ test "however many technicians are searching, a device can register, and those w
     technicians = List.filled_by(10, i => main.add_technician(installer, "technician{i}"))
     for technician in technicians { _ = main.save_search(technician, "slow", "") }
     tasks.all(
-      () => hold_up_saved_searches(25s),
+      () => hold_up("saved_search", 25s),
       () => {
         _ = tasks.sleep(1s)
         statuses =
@@ -249,7 +235,7 @@ test "a list that others slow down still gets its page, or 429 after its wait" {
     technicians = List.filled_by(4, i => main.add_technician(installer, "technician{i}"))
     alone = installer.get(path)
     tasks.all(
-      () => hold_up_sets(slowed_by),
+      () => hold_up("capability_set", slowed_by),
       () => {
         _ = tasks.sleep(1s)
         replies = tasks.map_index(12, i => technicians[i % 4].with_timeout(3m).get(path))

@@ -8,18 +8,26 @@ import server/test_db
 
 pub const password: Str = "a password for tests"
 
-pub const installer_settings: [Str] = ["INSTALLER_NAME=installer", "INSTALLER_PASSWORD={password}"]
+pub fn with_server(scene: fn()) { run_scene(scene) }
 
-pub fn with_server(scene: fn()) { with_rows([], scene) }
+// The database has had `migrations`, and then `inserts`, before the server starts.
+pub fn run_scene(
+  installer_name: Str = "installer",
+  migrations: [db.Step] = database.Migrations.steps,
+  inserts: [Sql] = [],
+  scene: fn(),
+) {
+  settings: [Str] = ["INSTALLER_NAME={installer_name}", "INSTALLER_PASSWORD={password}"]
+  test_db.run(main, migrations, settings: settings, inserts: inserts, scene)
+}
 
-pub fn with_rows(inserts: [Sql], scene: fn()) {
-  test_db.run(
-    main,
-    database.Migrations.steps,
-    settings: installer_settings,
-    inserts: inserts,
-    scene,
-  )
+// Runs a test's own statements on the scene's database, as one transaction.
+pub fn run_sql(statements: [sql.Statement]) {
+  with db.Pool = db.new_pool(), db.Db = test_db.of_scene() {
+    db.transaction(tx => {
+      for statement in statements { tx.execute(statement) }
+    })
+  }
 }
 
 pub fn try_log_in(name: Str, guess: Str) -> Reply {
@@ -108,6 +116,45 @@ pub fn set_up_lecture_hall(installer: TestClient) -> TestDevice {
 // Returns the text at `field` in each item of a page.
 pub fn listed(page: Reply, field: Str) -> List<Text> {
   List.filled_by(page.int_at("items.size"), i => page.text_at("items.{i}.{field}"))
+}
+
+// Follows `next` to the end, and returns each item's JSON. `path` has to have a query already.
+pub fn all_items(client: TestClient, path: Str, limit: Int? = none) -> List<Text> {
+  limited = if limit is some(most) { "{path}&limit={most}" } else { "{path}" }
+  var items = List<Text>(), after = ""
+  for _ in 0..100 {
+    page = client.get("{limited}&after={after}")
+    if limit is some(most) { expect page.int_at("items.size") <= most }
+    for i in 0..page.int_at("items.size") { items.push(page.json_at("items.{i}")) }
+    if not page.body.contains(`"next"`) { return items }
+    after = page.text_at("next")
+  }
+
+  panic("the pages of {path} don't end")
+}
+
+// Writes a pairing's or a feed's result like "1920x1080@60 standard 148500", which ends with its
+// clock, or "over_ceiling 300000 74249", which has the source's ceiling and the monitor's.
+pub fn summary(shown: Reply, at: Str = "result") -> Text {
+  match shown.text_at("{at}.outcome") {
+    "agreed" => {
+      size = "{shown.int_at("{at}.mode.width")}x{shown.int_at("{at}.mode.height")}"
+      refresh = shown.json_at("{at}.mode.refresh_hz").replace(".000", "")
+      "{size}@{refresh} {shown.text_at("{at}.blanking")} {shown.int_at("{at}.pixel_clock_khz")}"
+    }
+    "no_mode" => {
+      ceilings = ["source", "monitor"].map(side => shown.json_at("{at}.{side}_max_pixel_clock_khz"))
+      "{shown.text_at("{at}.reason")} {ceilings.join(" ")}"
+    }
+    else => shown.json_at(at)
+  }
+}
+
+// The summary of a pairing, which has to be the same in the list.
+pub fn pairing_summary(client: TestClient, source_id: Int, monitor_id: Int) -> Text {
+  shown = client.get("/pairings/{source_id}/{monitor_id}")
+  expect client.get("/pairings?after={source_id}-{monitor_id - 1}").json_at("items.0") == shown.body
+  summary(shown)
 }
 
 pub fn save_search(technician: TestClient, name: Str, filter: Str) -> Reply {

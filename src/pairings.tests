@@ -3,7 +3,7 @@ import random
 import sim
 import server/scenarios { TestClient }
 import ./drawn { Offer }
-import ./main { TestDevice, add_device, log_in, register, with_server }
+import ./main { TestDevice, add_device, log_in, pairing_summary, register, with_server }
 import ./timing { Blanking, Mode }
 
 with scenarios
@@ -56,18 +56,12 @@ test "a pairing is a source and then a monitor, which have both registered" {
   })
 }
 
-// Follows `next` to the end, and returns each pairing as "source>monitor".
-fn all_pages(client: TestClient, query: Str) -> List<Text> {
-  var found = List<Text>(), after = ""
-  loop {
-    page = client.get("/pairings?{query}&after={after}")
-    for i, source in main.listed(page, "source.name") {
-      found.push("{source}>{page.text_at("items.{i}.monitor.name")}")
-    }
-
-    if not page.body.contains(`"next"`) { return found }
-    after = page.text_at("next")
-  }
+// Returns the pairings on every page, each as "source>monitor".
+fn listed_pairs(client: TestClient, query: Str) -> List<Text> {
+  main.all_items(client, "/pairings?{query}").map(item => {
+    shown = json.try_decode<Pairing>(item) else panic("an item isn't a pairing")
+    "{shown.source.name}>{shown.monitor.name}"
+  })
 }
 
 // Stage gets 2160p60 on Wall and 2160p30 on Foyer, Laptop gets 1080p60 on both, and Bar has no
@@ -85,7 +79,7 @@ test "the pairings below a target are listed once each, whatever the page size" 
     ]
     for (target, expected) in cases {
       for limit in [1, 2, 3, 1_000] {
-        expect all_pages(ann, "below={target}&limit={limit}").join(" ") == expected
+        expect listed_pairs(ann, "below={target}&limit={limit}").join(" ") == expected
       }
     }
 
@@ -99,11 +93,12 @@ test "each side of the list is narrowed by a filter or a saved search" {
     ann = main.add_technician(main.set_up_venue(), "ann")
     _ = main.save_search(ann, "uhd", "modes.height = 2160")
     slow = "max_pixel_clock_khz < 400000".percent_encode()
-    expect all_pages(ann, "source_search=uhd&monitor_filter={slow}") == ["Stage>Foyer", "Stage>Bar"]
-    expect all_pages(ann, "source_filter={slow}&monitor_search=uhd&monitor_filter={slow}")
+    expect listed_pairs(ann, "source_search=uhd&monitor_filter={slow}")
+      == ["Stage>Foyer", "Stage>Bar"]
+    expect listed_pairs(ann, "source_filter={slow}&monitor_search=uhd&monitor_filter={slow}")
       == ["Laptop>Foyer"]
-    expect all_pages(ann, "source_filter=false").is_empty()
-    expect all_pages(ann, "monitor_filter=false").is_empty()
+    expect listed_pairs(ann, "source_filter=false").is_empty()
+    expect listed_pairs(ann, "monitor_filter=false").is_empty()
     expect ann.get("/pairings?monitor_search=other").status() == 404
     for query in [
       "below=4K", "below=0x1", "below=1x1@", "below=1x1@0", "after=1",
@@ -122,23 +117,15 @@ fn set_up_pair() -> (TestClient, TestDevice, TestDevice) {
   (installer, add_device(installer, "Stage", "source"), add_device(installer, "Foyer", "monitor"))
 }
 
-// What the first source and a monitor agree on, which has to be the same in the list.
-fn agreement(client: TestClient, monitor_id: Int = 2) -> Text {
-  reply = client.get("/pairings/1/{monitor_id}")
-  expect client.get("/pairings?after=1-{monitor_id - 1}").json_at("items.0") == reply.body
-  size = "{reply.int_at("result.mode.width")}x{reply.int_at("result.mode.height")}"
-  "{size}@{reply.json_at("result.mode.refresh_hz")} {reply.text_at("result.blanking")} {reply.int_at("result.pixel_clock_khz")}"
-}
-
 test "a given clock rules out a mode, until the device registers without it" {
   with_server(() => {
     (installer, stage, foyer) = set_up_pair()
     _ = register(stage, ["1600x900@60", "1280x720@60"], 165_000, true)
     _ = register(foyer, ["1600x900@60 reduced=108000", "1280x720@60"], 100_000, true)
-    expect agreement(installer) == "1280x720@60.000 reduced 64000"
+    expect pairing_summary(installer, stage.id, foyer.id) == "1280x720@60 reduced 64000"
 
     _ = register(foyer, ["1600x900@60", "1280x720@60"], 100_000, true)
-    expect agreement(installer) == "1600x900@60.000 reduced 97750"
+    expect pairing_summary(installer, stage.id, foyer.id) == "1600x900@60 reduced 97750"
   })
 }
 
@@ -150,13 +137,14 @@ test "either side's clock can bring a mode within the ceilings, for its own pair
     for (sent, shown) in [(timed, plain), (plain, timed)] {
       _ = register(stage, sent, 340_000)
       _ = register(foyer, shown, 200_000)
-      expect agreement(installer) == "2560x1080@60.000 standard 198000"
-      expect all_pages(installer, "below=2560x1080@60").is_empty()
+      expect pairing_summary(installer, stage.id, foyer.id) == "2560x1080@60 standard 198000"
+      expect listed_pairs(installer, "below=2560x1080@60").is_empty()
     }
 
-    _ = register(add_device(installer, "Bar", "monitor"), plain, 200_000)
-    expect agreement(installer, 3) == "1920x1080@60.000 standard 148500"
-    expect all_pages(installer, "below=2560x1080@60") == ["Stage>Bar"]
+    bar = add_device(installer, "Bar", "monitor")
+    _ = register(bar, plain, 200_000)
+    expect pairing_summary(installer, stage.id, bar.id) == "1920x1080@60 standard 148500"
+    expect listed_pairs(installer, "below=2560x1080@60") == ["Stage>Bar"]
   })
 }
 
@@ -165,11 +153,11 @@ test "if both sides give a clock, the higher counts" {
     (installer, stage, foyer) = set_up_pair()
     _ = register(foyer, ["2560x1080@60 standard=198000", "1920x1080@60"], 200_000)
     _ = register(stage, ["2560x1080@60 standard=190000", "1920x1080@60"], 340_000)
-    expect agreement(installer) == "2560x1080@60.000 standard 198000"
+    expect pairing_summary(installer, stage.id, foyer.id) == "2560x1080@60 standard 198000"
 
     _ = register(stage, ["2560x1080@60 standard=201000", "1920x1080@60"], 340_000)
-    expect agreement(installer) == "1920x1080@60.000 standard 148500"
-    expect all_pages(installer, "below=2560x1080@60") == ["Stage>Foyer"]
+    expect pairing_summary(installer, stage.id, foyer.id) == "1920x1080@60 standard 148500"
+    expect listed_pairs(installer, "below=2560x1080@60") == ["Stage>Foyer"]
   })
 }
 
@@ -178,10 +166,10 @@ test "a clock for one blanking says nothing about the other" {
     (installer, stage, foyer) = set_up_pair()
     _ = register(stage, ["1600x900@60"], 110_000, true)
     _ = register(foyer, ["1600x900@60 standard=108000"], 110_000, true)
-    expect agreement(installer) == "1600x900@60.000 reduced 97750"
+    expect pairing_summary(installer, stage.id, foyer.id) == "1600x900@60 reduced 97750"
 
     _ = register(foyer, ["1600x900@60 standard=108000 reduced=112000"], 110_000, true)
-    expect agreement(installer) == "1600x900@60.000 standard 108000"
+    expect pairing_summary(installer, stage.id, foyer.id) == "1600x900@60 standard 108000"
   })
 }
 
@@ -195,7 +183,7 @@ test "a given clock may equal the ceiling, but not pass it" {
         + `"source_max_pixel_clock_khz":25174,"monitor_max_pixel_clock_khz":165000}`
 
     _ = register(stage, ["640x480@59.94 standard=25175"], 25_175)
-    expect agreement(installer) == "640x480@59.940 standard 25175"
+    expect pairing_summary(installer, stage.id, foyer.id) == "640x480@59.940 standard 25175"
   })
 }
 
@@ -220,20 +208,20 @@ const large_venue: [Sql] = [
 ]
 
 test "no pairing is lost between the requests that a large venue needs" {
-  main.with_rows(large_venue, () => {
+  main.run_scene(inserts: large_venue, () => {
     installer = log_in("installer")
     expect installer.get("/pairings?below=1x1&after=199-1400").int_at("items.size") == 0
-    expect all_pages(installer, "below=1x1")
+    expect listed_pairs(installer, "below=1x1")
       == ["1>1400", "100>1400", "101>1400", "199>1400", "400>1400"]
   })
 }
 
 test "a page that fills up at the edge of its window is followed by the rest" {
-  main.with_rows(large_venue, () => {
+  main.run_scene(inserts: large_venue, () => {
     installer = log_in("installer")
 
     // Each of the first two pages ends on the last pairing that its request looks at.
-    expect all_pages(installer, "below=1x1&limit=2")
+    expect listed_pairs(installer, "below=1x1&limit=2")
       == ["1>1400", "100>1400", "101>1400", "199>1400", "400>1400"]
 
     // With no target, a page fills before the end of a source, at its end, and just past it.
@@ -354,7 +342,7 @@ test "in a drawn venue, each pairing and each list of them is the plain answer" 
       expect ann.get("/pairings/{plain.source_id}/{plain.monitor_id}").body == plain.body
     }
 
-    expect drawn.all_items(ann, "/pairings?below=", 7) == all.map(plain => plain.body)
+    expect main.all_items(ann, "/pairings?below=", 7) == all.map(plain => plain.body)
     for _ in 0..10 {
       sources = drawn.narrowing(edit rng, ann, venue, "source_")
       monitors = drawn.narrowing(edit rng, ann, venue, "monitor_")
@@ -367,7 +355,7 @@ test "in a drawn venue, each pairing and each list of them is the plain answer" 
       })
 
       limit = drawn.pick(edit rng, [1, 2, 3, 1_000])
-      expect drawn.all_items(ann, "/pairings?below={below}{sources.text}{monitors.text}", limit)
+      expect main.all_items(ann, "/pairings?below={below}{sources.text}{monitors.text}", limit)
         == expected.map(plain => plain.body)
     }
   })

@@ -2,10 +2,8 @@ import sim
 import sql
 import tasks
 import server/scenarios { Reply }
-import ./feeds {
-  Venue, add_feed, lectern_id, plain_feed, projector_id, set_up, stage_id, summary, wall_id,
-}
-import ./main { add_device, feed_body, register, with_server }
+import ./feeds { Venue, add_feed, lectern_id, plain_feed, projector_id, set_up, stage_id, wall_id }
+import ./main { add_device, feed_body, register, summary, with_server }
 
 with scenarios
 
@@ -221,7 +219,7 @@ const all_but_one_feed: [Sql] = [
 ]
 
 test "of three feeds added at once, only one gets the last place" {
-  main.with_rows(all_but_one_feed, () => {
+  main.run_scene(inserts: all_but_one_feed, () => {
     installer = main.log_in("installer")
     replies = tasks.map_index(3, i => installer.post("/feeds", plain_feed("Hall {i}", [wall_id])))
     expect replies.map(reply => reply.status()).sorted() == [201, 409, 409]

@@ -96,39 +96,33 @@ fn was_stored(reply: Reply) -> Bool {
   not reply.contains("x-already-done")
 }
 
-fn agreed_with_lectern() -> Text {
-  pairing = log_in("installer").get("/pairings/1/3")
-  ["mode.width", "mode.height", "mode.refresh_hz", "blanking", "pixel_clock_khz"]
-    .map(field => pairing.text_at("result.{field}"))
-    .join(" ")
-}
-
 test "going back to an earlier set takes a new idempotency key, or none, or a day" {
   with_server(() => {
-    lectern = main.set_up_lecture_hall(log_in("installer"))
+    installer = log_in("installer")
+    lectern = main.set_up_lecture_hall(installer)
     first = capabilities(["1280x720@60"], 110_000)
     second = capabilities(["1920x1080@60"], 165_000)
-    (by_first, by_second) = ("1280 720 60.000 standard 74250", "1920 1080 60.000 standard 148500")
+    (by_first, by_second) = ("1280x720@60 standard 74250", "1920x1080@60 standard 148500")
     expect was_stored(register_under(lectern, "one", first))
     expect was_stored(register_under(lectern, "two", second))
 
     repeat = register_under(lectern, "one", first)
     expect repeat.status() == 204 and repeat.header("x-already-done") == "1"
     expect register_under(lectern, "two", first).text_at("code") == "key_reused"
-    expect agreed_with_lectern() == by_second
+    expect main.pairing_summary(installer, 1, lectern.id) == by_second
 
     expect was_stored(register_under(lectern, "three", first))
-    expect agreed_with_lectern() == by_first
+    expect main.pairing_summary(installer, 1, lectern.id) == by_first
     expect was_stored(lectern.client.put("/capabilities", second))
-    expect agreed_with_lectern() == by_second
+    expect main.pairing_summary(installer, 1, lectern.id) == by_second
 
     // The day counts from a key's first use.
     scenarios.move_clock(23h + 59m)
     expect not was_stored(register_under(lectern, "one", first))
-    expect agreed_with_lectern() == by_second
+    expect main.pairing_summary(installer, 1, lectern.id) == by_second
     scenarios.move_clock(2m)
     expect was_stored(register_under(lectern, "one", first))
-    expect agreed_with_lectern() == by_first
+    expect main.pairing_summary(installer, 1, lectern.id) == by_first
   })
 }
 

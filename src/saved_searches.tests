@@ -76,11 +76,9 @@ test "a technician's searches are their own, and go when they do" {
 test "of three searches saved at once, only one gets the last place" {
   with_server(() => {
     installer = log_in("installer")
-    with db.Pool = db.new_pool(), db.Db = test_db.of_scene() {
-      _ = db.execute(
-        "insert into saved_search select id, n, '' from st_member, generate_series(1, 999) n"
-      )
-    }
+    main.run_sql([
+      "insert into saved_search select id, n, '' from st_member, generate_series(1, 999) n",
+    ])
 
     statuses = tasks.map_index(3, i => save_search(installer, "last{i}", "").status())
     expect statuses.sorted() == [204, 409, 409]

@@ -3,7 +3,6 @@ import random { Rng }
 import sim
 import tasks
 import server/scenarios { Reply, TestClient }
-import server/test_db
 import ./drawn
 import ./main { listed, set_up_venue, with_server }
 
@@ -166,7 +165,7 @@ test "in a drawn venue, the pages of a search add up to a plain list" (seed: sim
       var expected = devices.filter(device => query.ids.has(device.id))
       expected.sort_with((a, b) => comes_before(a, b, keys))
       limit = drawn.pick(edit rng, [1, 2, 3, 100])
-      expect drawn.all_items(ann, "/devices?sort={sort}{query.text}", limit)
+      expect main.all_items(ann, "/devices?sort={sort}{query.text}", limit)
         == expected.map(device => plain_item(device))
     }
   })
@@ -268,10 +267,8 @@ test "a misspelt kind that an older build saved is refused when it's run, and ca
     installer = main.log_in("installer")
     _ = main.set_up_lecture_hall(installer)
     filter = `kind = "screen"`
-    with db.Pool = db.new_pool(), db.Db = test_db.of_scene() {
-      for name in ["screens", "spare"] {
-        _ = db.execute("insert into saved_search select id, {name}, {filter} from st_member")
-      }
+    for name in ["screens", "spare"] {
+      main.run_sql(["insert into saved_search select id, {name}, {filter} from st_member"])
     }
 
     expect listed(installer.get("/searches"), "filter") == [filter, filter]

@@ -4,8 +4,8 @@ import sim
 import tasks
 import server/scenarios { Reply, TestClient, kill, start }
 import ./drawn
-import ./feeds { Venue, add_feed, lectern_id, plain_feed, projector_id, stage_id, summary, wall_id }
-import ./main { feed_body, register, with_server }
+import ./feeds { Venue, add_feed, lectern_id, plain_feed, projector_id, stage_id, wall_id }
+import ./main { feed_body, register, summary, with_server }
 
 with scenarios
 
