@@ -2,6 +2,7 @@ import sim
 import tasks
 import server/scenarios { anonymous }
 import ./main { log_in, with_server }
+import ./venues
 
 with scenarios
 
@@ -35,7 +36,7 @@ test "a device that's removed loses its key and its pairings, even while it regi
   _seed: sim.Seed,
 ) {
   with_server(() => {
-    installer = main.set_up_venue()
+    installer = venues.hotel().installer
     old = main.add_device(installer, "Old", "source")
     _ = main.register(old, [], 1)
     expect installer.get("/pairings").int_at("items.size") == 9

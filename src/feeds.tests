@@ -7,40 +7,13 @@ import ./drawn { Device }
 import ./main { TestDevice, add_device, feed_body, register, summary, with_server }
 import ./pairings { Choice }
 import ./timing { Blanking }
+import ./venues { backdrop_id, mixer_id, projector_id, prompter_id, stage_id, wall_id }
 
 with scenarios
 
-// The venue that most scenes start from. Its devices have these ids.
-pub data Venue { installer: TestClient, stage: TestDevice, wall: TestDevice, lectern: TestDevice }
-
-pub const stage_id = 1
-pub const wall_id = 2
-pub const projector_id = 3
-pub const lectern_id = 4
-
-pub const wall_modes: [Str] = ["3840x2160@60", "3840x2160@30", "1920x1080@60", "1280x720@60"]
-const projector_modes: [Str] = ["1920x1200@60", "1920x1080@60", "1280x800@60", "1280x720@60"]
-
-const stage_modes: [Str] = [
-  "3840x2160@60", "3840x2160@30", "1920x1200@60", "1920x1080@60", "1280x800@60", "1280x720@60",
-]
-
-pub fn set_up() -> Venue {
-  installer = main.log_in("installer")
-  stage = add_device(installer, "Stage", "source")
-  wall = add_device(installer, "Wall", "monitor")
-  projector = add_device(installer, "Projector", "monitor")
-  lectern = add_device(installer, "Lectern", "monitor")
-  _ = register(stage, stage_modes, 600_000, true)
-  _ = register(wall, wall_modes, 600_000)
-  _ = register(projector, projector_modes, 165_000, true)
-  _ = register(lectern, ["1280x800@60", "1280x720@60"], 110_000, true)
-  Venue { installer, stage, wall, lectern }
-}
-
-// A feed from Stage, with no ceilings of its own.
+// A feed from Mixer, with no ceilings of its own.
 pub fn plain_feed(name: Str, monitor_ids: [Int]) -> Text {
-  feed_body(name, stage_id, monitor_ids.map(id => (id, none)))
+  feed_body(name, mixer_id, monitor_ids.map(id => (id, none)))
 }
 
 // The reply has to be the feed as it's then shown.
@@ -59,8 +32,8 @@ fn each_alone(shown: Reply) -> List<Text> {
 
 test "a feed has the best mode that its monitors share, and outlasts a restart" {
   with_server(() => {
-    installer = set_up().installer
-    hall = add_feed(installer, plain_feed("Hall", [wall_id, projector_id]))
+    installer = venues.theatre().installer
+    hall = add_feed(installer, plain_feed("Hall", [backdrop_id, projector_id]))
     expect summary(hall) == "1920x1080@60 standard 148500"
     expect each_alone(hall) == ["3840x2160@60 standard 594000", "1920x1200@60 reduced 154000"]
 
@@ -73,9 +46,9 @@ test "a feed has the best mode that its monitors share, and outlasts a restart" 
 
 test "a feed to one monitor is their pairing, until a cable or the splitter holds it back" {
   with_server(() => {
-    installer = set_up().installer
-    pairing = installer.get("/pairings/1/2")
-    expect add_feed(installer, plain_feed("Hall", [wall_id])).json_at("result")
+    installer = venues.theatre().installer
+    pairing = installer.get("/pairings/{mixer_id}/{backdrop_id}")
+    expect add_feed(installer, plain_feed("Hall", [backdrop_id])).json_at("result")
       == pairing.json_at("result")
 
     cases: [(Int, Str)] = [
@@ -83,23 +56,27 @@ test "a feed to one monitor is their pairing, until a cable or the splitter hold
       (296_999, "1920x1080@60 standard 148500"),
     ]
     for (khz, expected) in cases {
-      by_cable = feed_body("Cable {khz}", stage_id, [(wall_id, khz)])
-      by_splitter = feed_body("Splitter {khz}", stage_id, [(wall_id, none)], khz)
+      by_cable = feed_body("Cable {khz}", mixer_id, [(backdrop_id, khz)])
+      by_splitter = feed_body("Splitter {khz}", mixer_id, [(backdrop_id, none)], khz)
       for body in [by_cable, by_splitter] {
         shown = add_feed(installer, body)
         expect summary(shown) == expected and each_alone(shown) == [expected]
       }
     }
 
-    expect installer.get("/pairings/1/2").body == pairing.body
+    expect installer.get("/pairings/{mixer_id}/{backdrop_id}").body == pairing.body
     expect summary(pairing) == "3840x2160@60 standard 594000"
   })
 }
 
 test "a feed falls back to standard blanking if its cable only carries that" {
   with_server(() => {
-    Venue { installer, stage, wall, .. } = set_up()
-    for device in [stage, wall] { _ = register(device, ["320x240@60"], 600_000, true) }
+    venue = venues.lecture_hall()
+    installer = venue.installer
+    for device in [venue.device(stage_id), venue.device(wall_id)] {
+      _ = register(device, ["320x240@60"], 600_000, true)
+    }
+
     for (khz, expected) in [
       (7_250, "320x240@60 reduced 7250"),
       (7_249, "320x240@60 standard 6000"),
@@ -112,8 +89,9 @@ test "a feed falls back to standard blanking if its cable only carries that" {
 
 test "a feed with no mode says why, and names the lowest ceiling at each end" {
   with_server(() => {
-    Venue { installer, lectern, .. } = set_up()
-    body = feed_body("Hall", stage_id, [(wall_id, 74_249), (projector_id, none)], 300_000)
+    venue = venues.theatre()
+    installer = venue.installer
+    body = feed_body("Hall", mixer_id, [(backdrop_id, 74_249), (projector_id, none)], 300_000)
     hall = add_feed(installer, body)
     expect summary(hall) == "over_ceiling 300000 74249"
     expect each_alone(hall) == ["over_ceiling 300000 74249", "1920x1200@60 reduced 154000"]
@@ -121,9 +99,9 @@ test "a feed with no mode says why, and names the lowest ceiling at each end" {
     expect hall.json_at("monitors.0.max_pixel_clock_khz") == "74249"
     expect hall.json_at("monitors.1.max_pixel_clock_khz") == "null"
 
-    expect summary(add_feed(installer, plain_feed("Side", [wall_id, lectern_id])))
+    expect summary(add_feed(installer, plain_feed("Side", [backdrop_id, prompter_id])))
       == "1280x720@60 standard 74250"
-    _ = register(lectern, ["1280x800@60"], 110_000, true)
+    _ = register(venue.device(prompter_id), ["1280x800@60"], 110_000, true)
     expect summary(installer.get("/feeds/2")) == "nothing_in_common 600000 110000"
   })
 }
@@ -149,14 +127,14 @@ test "one monitor's given clock doesn't stand in for another's calculated one" {
 
 test "a feed can be planned before its devices have registered" {
   with_server(() => {
-    installer = set_up().installer
+    installer = venues.theatre().installer
     foyer = add_device(installer, "Foyer", "monitor")
-    shown = add_feed(installer, plain_feed("Hall", [foyer.id, wall_id]))
+    shown = add_feed(installer, plain_feed("Hall", [foyer.id, backdrop_id]))
     waiting = `{"outcome":"not_registered","device_ids":[5]}`
     expect shown.json_at("result") == waiting
     expect each_alone(shown) == [waiting, "3840x2160@60 standard 594000"]
 
-    _ = register(foyer, wall_modes, 600_000)
+    _ = register(foyer, venues.backdrop_modes, 600_000)
     expect summary(installer.get("/feeds/1")) == "3840x2160@60 standard 594000"
   })
 }
@@ -170,12 +148,12 @@ fn listed_ids(client: TestClient, below: Str, limit: Int) -> List<Int> {
 
 test "the feeds below a target are listed once each, whatever the page size" {
   with_server(() => {
-    installer = set_up().installer
+    installer = venues.theatre().installer
     ann = main.add_technician(installer, "ann")
     expect ann.get("/feeds").body == `{"items":[]}`
 
     spare_id = main.enroll(installer, "Spare", "monitor").int_at("id")
-    outputs: [List<Int>] = [[wall_id], [wall_id, projector_id], [lectern_id], [spare_id]]
+    outputs: [List<Int>] = [[backdrop_id], [backdrop_id, projector_id], [prompter_id], [spare_id]]
     bodies = List.filled_by(4, i => add_feed(installer, plain_feed("Feed {i}", outputs[i])).body)
     cases: [(Str, List<Int>)] = [
       ("", [1, 2, 3, 4]),
@@ -189,7 +167,7 @@ test "the feeds below a target are listed once each, whatever the page size" {
     }
 
     expect main.all_items(ann, "/feeds?below=", 3) == bodies
-    _ = add_feed(installer, feed_body("Too slow", stage_id, [(wall_id, 1)]))
+    _ = add_feed(installer, feed_body("Too slow", mixer_id, [(backdrop_id, 1)]))
     expect listed_ids(ann, "1x1", 1) == [4, 5]
     for field in ["below", "after", "limit"] {
       expect ann.get("/feeds?{field}=4K").text_at("field") == field
@@ -200,7 +178,7 @@ test "the feeds below a target are listed once each, whatever the page size" {
 // A request looks at 500 feeds. The few with no mode are on both sides of those edges, and the
 // third request finds none.
 const full_venue: [Sql] = [
-  "insert into device (name, kind) values ('Stage', 'source'), ('Wall', 'monitor')",
+  "insert into device (name, kind) values ('Mixer', 'source'), ('Backdrop', 'monitor')",
   """
     insert into capability_set
     select id, '[\{"width": 640, "height": 480, "refresh_hz": 60}]', false, 165000, now() from device

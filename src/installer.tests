@@ -4,6 +4,7 @@ import net
 import server/scenarios { TestClient, start }
 import server/test_db
 import ./main { listed, log_in, password, try_log_in }
+import ./venues { lectern_id, stage_id, wall_id }
 
 with scenarios
 
@@ -18,25 +19,28 @@ fn installers() -> List<Text> {
 }
 
 fn venue_as_shown(client: TestClient) -> List<Text> {
-  ["/devices", "/devices/3", "/pairings", "/feeds"].map(path => copy client.get(path).body)
+  ["/devices", "/devices/{lectern_id}", "/pairings", "/feeds"].map(
+    path => copy client.get(path).body
+  )
 }
 
 test "an installer who is replaced becomes a technician, and can then be removed" {
   with_ann_as_installer(() => {
-    earlier = log_in("ann")
-    lectern = main.set_up_lecture_hall(earlier)
+    hall = venues.lecture_hall("ann")
+    (earlier, lectern) = (hall.installer, hall.device(lectern_id))
     _ = main.save_search(earlier, "screens", `kind = "monitor"`)
-    expect earlier.post("/feeds", main.feed_body("Hall", 1, [(2, none)])).status() == 201
+    expect earlier.post("/feeds", main.feed_body("Hall", stage_id, [(wall_id, none)])).status()
+      == 201
     venue = venue_as_shown(earlier)
 
     restart_as("bea")
     sessions = [earlier, log_in("ann")]
     for ann in sessions {
-      expect main.request_key(ann, 3).status() == 403
+      expect main.request_key(ann, lectern_id).status() == 403
       expect main.enroll(ann, "Camera", "source").status() == 403
       expect ann.delete("/feeds/1").status() == 403
       expect listed(ann.get("/devices?search=screens"), "name") == ["Wall", "Lectern"]
-      expect ann.get("/pairings/1/2").json_at("result")
+      expect ann.get("/pairings/{stage_id}/{wall_id}").json_at("result")
         == `{"outcome":"agreed","mode":{"width":3840,"height":2160,"refresh_hz":60.000},`
           + `"blanking":"standard","pixel_clock_khz":594000}`
     }
@@ -179,16 +183,16 @@ fn is_serving(port: net.Port) -> Bool {
 
 test "a request that was opened before its installer was replaced is refused" {
   (route, body) = each(
-    ("POST /devices/3/key", json.object().put("password", password).finish()),
+    ("POST /devices/{lectern_id}/key", json.object().put("password", password).finish()),
     ("POST /devices", `{"name":"Camera","kind":"source"}`),
     ("POST /technicians", `{"name":"ann again","password":"only ann knows"}`),
-    ("POST /feeds", main.feed_body("Gala", 1, [(3, none)])),
-    ("PUT /feeds/1", main.feed_body("Gala", 1, [(3, none)])),
+    ("POST /feeds", main.feed_body("Gala", stage_id, [(lectern_id, none)])),
+    ("PUT /feeds/1", main.feed_body("Gala", stage_id, [(lectern_id, none)])),
   )
   with_ann_as_installer(() => {
-    ann = log_in("ann")
-    lectern = main.set_up_lecture_hall(ann)
-    _ = ann.post("/feeds", main.feed_body("Hall", 1, [(2, none)]))
+    hall = venues.lecture_hall("ann")
+    (ann, lectern) = (hall.installer, hall.device(lectern_id))
+    _ = ann.post("/feeds", main.feed_body("Hall", stage_id, [(wall_id, none)]))
     venue = venue_as_shown(ann)
 
     // She has been told to go on, and holds back the body.

@@ -6,7 +6,8 @@ import server/db
 import server/scenarios
 import server/test_db
 import ./drawn { pick }
-import ./main { listed, log_in, set_up_venue, with_server }
+import ./main { listed, log_in, with_server }
+import ./venues { player_id, terrace_id }
 
 with scenarios
 
@@ -14,8 +15,7 @@ with scenarios
 
 test "a misspelt query name is refused, and an empty value for a known one isn't" {
   with_server(() => {
-    installer = log_in("installer")
-    _ = main.set_up_lecture_hall(installer)
+    installer = venues.lecture_hall().installer
     _ = main.save_search(installer, "mine", "id = 1")
     expect installer.get("/pairings?below=1920x1080@60").json_at("items")
       == `[{"source":{"id":1,"name":"Stage"},"monitor":{"id":3,"name":"Lectern"},"result":`
@@ -153,7 +153,7 @@ fn hold_up(table_name: sql.Fragment<TableName>, time: Duration) {
 test "one technician's slow searches don't hold up anyone else" {
   path = each("/devices?search=slow", "/pairings?source_search=slow")
   with_server(() => {
-    installer = set_up_venue()
+    installer = venues.hotel().installer
     ann = main.add_technician(installer, "ann")
     camera = main.add_device(installer, "Camera", "source")
     _ = main.save_search(ann, "slow", "modes.height = 2160")
@@ -178,8 +178,8 @@ test "one technician's slow searches don't hold up anyone else" {
 
 test "a list of feeds waits for its turn with the other lists, but one feed doesn't" {
   with_server(() => {
-    installer = set_up_venue()
-    _ = installer.post("/feeds", main.feed_body("Hall", 1, [(3, none)]))
+    installer = venues.hotel().installer
+    _ = installer.post("/feeds", main.feed_body("Hall", player_id, [(terrace_id, none)]))
     ann = main.add_technician(installer, "ann")
     _ = main.save_search(ann, "slow", "")
     tasks.all(
@@ -199,7 +199,7 @@ test "a list of feeds waits for its turn with the other lists, but one feed does
 
 test "however many technicians are searching, a device can register, and those who wait get 429" {
   with_server(() => {
-    installer = set_up_venue()
+    installer = venues.hotel().installer
     camera = main.add_device(installer, "Camera", "source")
     technicians = List.filled_by(10, i => main.add_technician(installer, "technician{i}"))
     for technician in technicians { _ = main.save_search(technician, "slow", "") }
@@ -216,7 +216,7 @@ test "however many technicians are searching, a device can register, and those w
         _ = tasks.sleep(2s)
         began = Clock.monotonic()
         expect main.register(camera, [], 1).status() == 204
-        expect installer.get("/pairings/1/3").status() == 200
+        expect installer.get("/pairings/{player_id}/{terrace_id}").status() == 200
         expect Clock.monotonic() - began < 1s
       },
     )
@@ -230,8 +230,8 @@ test "a list that others slow down still gets its page, or 429 after its wait" {
   path = each("/devices", "/pairings", "/feeds")
   slowed_by = each(15s, 90s)
   with_server(() => {
-    installer = set_up_venue()
-    _ = installer.post("/feeds", main.feed_body("Hall", 1, [(3, none)]))
+    installer = venues.hotel().installer
+    _ = installer.post("/feeds", main.feed_body("Hall", player_id, [(terrace_id, none)]))
     technicians = List.filled_by(4, i => main.add_technician(installer, "technician{i}"))
     alone = installer.get(path)
     tasks.all(

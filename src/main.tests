@@ -89,30 +89,6 @@ pub fn register(
   device.client.put("/capabilities", capabilities(modes, ceiling, accepts_reduced))
 }
 
-// Enrolls these, with ids from 1, and returns the installer. Spare hasn't registered.
-pub fn set_up_venue() -> TestClient {
-  installer = log_in("installer")
-  hd: [Str] = ["1280x720@120", "1920x1080@60"]
-  uhd: [Str] = ["1920x1080@60", "3840x2160@30", "3840x2160@60"]
-  _ = register(add_device(installer, "Stage", "source"), uhd, 600_000, true)
-  _ = register(add_device(installer, "Laptop", "source"), hd, 165_000)
-  _ = register(add_device(installer, "Wall", "monitor"), uhd, 600_000)
-  _ = register(add_device(installer, "Foyer", "monitor"), uhd, 340_000, true)
-  _ = register(add_device(installer, "Bar", "monitor"), ["1920x1080@59.94"], 165_000)
-  _ = enroll(installer, "Spare", "monitor")
-  installer
-}
-
-// Enrolls Stage, Wall and Lectern, with ids from 1, and returns Lectern.
-pub fn set_up_lecture_hall(installer: TestClient) -> TestDevice {
-  uhd: [Str] = ["3840x2160@60", "1920x1080@60", "1280x720@60"]
-  _ = register(add_device(installer, "Stage", "source"), uhd, 600_000, true)
-  _ = register(add_device(installer, "Wall", "monitor"), uhd[..2], 600_000)
-  lectern = add_device(installer, "Lectern", "monitor")
-  _ = register(lectern, ["1280x720@60"], 110_000)
-  lectern
-}
-
 // Returns the text at `field` in each item of a page.
 pub fn listed(page: Reply, field: Str) -> List<Text> {
   List.filled_by(page.int_at("items.size"), i => page.text_at("items.{i}.{field}"))

@@ -5,6 +5,7 @@ import server/scenarios { TestClient }
 import ./drawn { Offer }
 import ./main { TestDevice, add_device, log_in, pairing_summary, register, with_server }
 import ./timing { Blanking, Mode }
+import ./venues { foyer_id, player_id }
 
 with scenarios
 
@@ -64,18 +65,18 @@ fn listed_pairs(client: TestClient, query: Str) -> List<Text> {
   })
 }
 
-// Stage gets 2160p60 on Wall and 2160p30 on Foyer, Laptop gets 1080p60 on both, and Bar has no
+// Player gets 2160p60 on Terrace and 2160p30 on Foyer, Laptop gets 1080p60 on both, and Bar has no
 // mode.
 test "the pairings below a target are listed once each, whatever the page size" {
   with_server(() => {
-    ann = main.add_technician(main.set_up_venue(), "ann")
+    ann = main.add_technician(venues.hotel().installer, "ann")
     cases: [(Str, Str)] = [
-      ("", "Stage>Wall Stage>Foyer Stage>Bar Laptop>Wall Laptop>Foyer Laptop>Bar"),
-      ("3840x2160@60", "Stage>Foyer Stage>Bar Laptop>Wall Laptop>Foyer Laptop>Bar"),
-      ("3840x2160", "Stage>Bar Laptop>Wall Laptop>Foyer Laptop>Bar"),
-      ("1920x1080@60.001", "Stage>Bar Laptop>Wall Laptop>Foyer Laptop>Bar"),
-      ("1920x1080@60", "Stage>Bar Laptop>Bar"),
-      ("1x1", "Stage>Bar Laptop>Bar"),
+      ("", "Player>Terrace Player>Foyer Player>Bar Laptop>Terrace Laptop>Foyer Laptop>Bar"),
+      ("3840x2160@60", "Player>Foyer Player>Bar Laptop>Terrace Laptop>Foyer Laptop>Bar"),
+      ("3840x2160", "Player>Bar Laptop>Terrace Laptop>Foyer Laptop>Bar"),
+      ("1920x1080@60.001", "Player>Bar Laptop>Terrace Laptop>Foyer Laptop>Bar"),
+      ("1920x1080@60", "Player>Bar Laptop>Bar"),
+      ("1x1", "Player>Bar Laptop>Bar"),
     ]
     for (target, expected) in cases {
       for limit in [1, 2, 3, 1_000] {
@@ -84,17 +85,17 @@ test "the pairings below a target are listed once each, whatever the page size" 
     }
 
     expect ann.get("/pairings?below=3840x2160@60").json_at("items.0")
-      == ann.get("/pairings/1/4").body
+      == ann.get("/pairings/{player_id}/{foyer_id}").body
   })
 }
 
 test "each side of the list is narrowed by a filter or a saved search" {
   with_server(() => {
-    ann = main.add_technician(main.set_up_venue(), "ann")
+    ann = main.add_technician(venues.hotel().installer, "ann")
     _ = main.save_search(ann, "uhd", "modes.height = 2160")
     slow = "max_pixel_clock_khz < 400000".percent_encode()
     expect listed_pairs(ann, "source_search=uhd&monitor_filter={slow}")
-      == ["Stage>Foyer", "Stage>Bar"]
+      == ["Player>Foyer", "Player>Bar"]
     expect listed_pairs(ann, "source_filter={slow}&monitor_search=uhd&monitor_filter={slow}")
       == ["Laptop>Foyer"]
     expect listed_pairs(ann, "source_filter=false").is_empty()

@@ -5,6 +5,7 @@ import tasks
 import server/scenarios { Reply, TestClient, anonymous, kill, start }
 import server/test_db
 import ./main { TestDevice, add_device, capabilities, log_in, register, with_server }
+import ./venues { lectern_id, stage_id }
 
 with scenarios
 
@@ -49,7 +50,7 @@ test "a key replaces its own set, and nobody else can" {
 
 test "a key is refused by every other route, and changes nothing there" {
   with_server(() => {
-    installer = main.set_up_venue()
+    installer = venues.hotel().installer
     ann = main.add_technician(installer, "ann")
     ann_id = installer.get("/technicians").text_at("items.0.id")
     extra = add_device(installer, "Extra", "source")
@@ -98,8 +99,8 @@ fn was_stored(reply: Reply) -> Bool {
 
 test "going back to an earlier set takes a new idempotency key, or none, or a day" {
   with_server(() => {
-    installer = log_in("installer")
-    lectern = main.set_up_lecture_hall(installer)
+    venue = venues.lecture_hall()
+    (installer, lectern) = (venue.installer, venue.device(lectern_id))
     first = capabilities(["1280x720@60"], 110_000)
     second = capabilities(["1920x1080@60"], 165_000)
     (by_first, by_second) = ("1280x720@60 standard 74250", "1920x1080@60 standard 148500")
@@ -109,20 +110,20 @@ test "going back to an earlier set takes a new idempotency key, or none, or a da
     repeat = register_under(lectern, "one", first)
     expect repeat.status() == 204 and repeat.header("x-already-done") == "1"
     expect register_under(lectern, "two", first).text_at("code") == "key_reused"
-    expect main.pairing_summary(installer, 1, lectern.id) == by_second
+    expect main.pairing_summary(installer, stage_id, lectern_id) == by_second
 
     expect was_stored(register_under(lectern, "three", first))
-    expect main.pairing_summary(installer, 1, lectern.id) == by_first
+    expect main.pairing_summary(installer, stage_id, lectern_id) == by_first
     expect was_stored(lectern.client.put("/capabilities", second))
-    expect main.pairing_summary(installer, 1, lectern.id) == by_second
+    expect main.pairing_summary(installer, stage_id, lectern_id) == by_second
 
     // The day counts from a key's first use.
     scenarios.move_clock(23h + 59m)
     expect not was_stored(register_under(lectern, "one", first))
-    expect main.pairing_summary(installer, 1, lectern.id) == by_second
+    expect main.pairing_summary(installer, stage_id, lectern_id) == by_second
     scenarios.move_clock(2m)
     expect was_stored(register_under(lectern, "one", first))
-    expect main.pairing_summary(installer, 1, lectern.id) == by_first
+    expect main.pairing_summary(installer, stage_id, lectern_id) == by_first
   })
 }
 

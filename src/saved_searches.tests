@@ -2,17 +2,19 @@ import tasks
 import server/scenarios
 import server/test_db
 import server/two_worlds
-import ./main { add_technician, listed, log_in, save_search, set_up_venue, with_server }
+import ./main { add_technician, listed, log_in, save_search, with_server }
+import ./venues { player_id, spare_id }
 
 with scenarios
 
 test "a saved search is run, narrowed, replaced and deleted" {
   with_server(() => {
-    ann = add_technician(set_up_venue(), "ann")
-    expect save_search(ann, "sharp", "modes.height = 2160 or id = 6").status() == 204
-    expect listed(ann.get("/devices?search=sharp"), "name") == ["Stage", "Wall", "Foyer", "Spare"]
+    ann = add_technician(venues.hotel().installer, "ann")
+    expect save_search(ann, "sharp", "modes.height = 2160 or id = {spare_id}").status() == 204
+    expect listed(ann.get("/devices?search=sharp"), "name")
+      == ["Player", "Terrace", "Foyer", "Spare"]
     expect listed(ann.get("/devices?search=sharp&filter=accepts_reduced_blanking"), "name")
-      == ["Stage", "Foyer"]
+      == ["Player", "Foyer"]
 
     expect save_search(ann, "sharp", "modes.height = 720").status() == 204
     expect save_search(ann, "sharp", "colour = 1").status() == 400
@@ -28,12 +30,12 @@ test "a saved search is run, narrowed, replaced and deleted" {
 
 test "a search's name may have a slash, and other characters that are escaped in a path" {
   with_server(() => {
-    ann = add_technician(set_up_venue(), "ann")
+    ann = add_technician(venues.hotel().installer, "ann")
     for name in ["4K/60", "/", "100% of 50%2F", "Écran? #1 & 2+", `a\b`] {
       escaped = name.percent_encode()
-      expect save_search(ann, escaped, "id = 1").status() == 204
+      expect save_search(ann, escaped, "id = {player_id}").status() == 204
       expect listed(ann.get("/searches"), "name") == [name]
-      expect listed(ann.get("/devices?search={escaped}"), "name") == ["Stage"]
+      expect listed(ann.get("/devices?search={escaped}"), "name") == ["Player"]
       expect ann.delete("/searches/{escaped}").status() == 204
       expect ann.get("/devices?search={escaped}").status() == 404
     }
@@ -47,8 +49,7 @@ test "a search's name may have a slash, and other characters that are escaped in
 
 test "a saved filter may have 4,000 characters, however many bytes they take" {
   with_server(() => {
-    installer = log_in("installer")
-    _ = main.set_up_lecture_hall(installer)
+    installer = venues.lecture_hall().installer
     expect save_search(installer, "long", `name = "` + "é".repeat(3_991) + `"`).status() == 204
     expect installer.get("/devices?search=long").body == `{"items":[]}`
 
@@ -89,7 +90,7 @@ test "of three searches saved at once, only one gets the last place" {
 test "nobody else can tell what a technician has saved" {
   set_time_limit(5m)
   two_worlds.run(with_server, worlds => {
-    installer = set_up_venue()
+    installer = venues.hotel().installer
     (ann, bo) = (add_technician(installer, "ann"), add_technician(installer, "bo"))
     _ = save_search(bo, "mine", "id = 2")
     _ = worlds.secretly(owner: ann, outsiders: [bo, scenarios.anonymous()], () => {

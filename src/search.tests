@@ -4,7 +4,8 @@ import sim
 import tasks
 import server/scenarios { Reply, TestClient }
 import ./drawn
-import ./main { listed, set_up_venue, with_server }
+import ./main { listed, with_server }
+import ./venues { wall_id }
 
 with scenarios
 
@@ -16,10 +17,10 @@ fn mentions_of_modes(count: Size) -> Text { List.filled(count, "modes.any()").jo
 
 test "devices are found by their ceiling, their blanking and their modes" {
   with_server(() => {
-    ann = main.add_technician(set_up_venue(), "ann")
+    ann = main.add_technician(venues.hotel().installer, "ann")
     cases: [(Str, Str)] = [
-      ("", "Stage Laptop Wall Foyer Bar Spare"),
-      ("max_pixel_clock_khz >= 340000", "Stage Wall Foyer"),
+      ("", "Player Laptop Terrace Foyer Bar Spare"),
+      ("max_pixel_clock_khz >= 340000", "Player Terrace Foyer"),
       (`kind = "monitor" and accepts_reduced_blanking`, "Foyer"),
       ("modes.refresh_hz = 59.94", "Bar"),
       ("modes.refresh_hz > 60", "Laptop"),
@@ -36,10 +37,9 @@ test "devices are found by their ceiling, their blanking and their modes" {
 
 test "two tests of the modes may be met by different ones, unless they're in one `any`" {
   with_server(() => {
-    installer = main.log_in("installer")
-    _ = main.set_up_lecture_hall(installer)
-    wall = main.with_key(main.request_key(installer, 2))
-    _ = wall.put("/capabilities", main.capabilities(["3840x2160@30", "1920x1080@120"], 600_000))
+    venue = venues.lecture_hall()
+    installer = venue.installer
+    _ = main.register(venue.device(wall_id), ["3840x2160@30", "1920x1080@120"], 600_000)
     apart = search_for(installer, "modes.width >= 3840 and modes.refresh_hz >= 120")
     together = search_for(installer, "modes.any(width >= 3840 and refresh_hz >= 120)")
     expect listed(apart, "name") == ["Wall"] and listed(together, "name").is_empty()
@@ -67,7 +67,7 @@ test "a filter that makes no sense is refused" {
 
 test "a filter that would try every mode against every other is refused" {
   with_server(() => {
-    installer = set_up_venue()
+    installer = venues.hotel().installer
     for filter in [
       "modes.width < modes.height",
       "modes.any(^modes.any(^^modes.any(width < ^width and ^width < ^^width)))",
@@ -81,26 +81,25 @@ test "a filter that would try every mode against every other is refused" {
 
 test "results are sorted and paged" {
   with_server(() => {
-    installer = set_up_venue()
+    installer = venues.hotel().installer
     path = "/devices?sort=max_pixel_clock_khz,-name&limit=4"
     first = installer.get(path)
-    expect listed(first, "name") == ["Laptop", "Bar", "Foyer", "Wall"]
+    expect listed(first, "name") == ["Laptop", "Bar", "Foyer", "Terrace"]
     last = installer.get("{path}&after={first.text_at("next")}")
-    expect listed(last, "name") == ["Stage", "Spare"] and not last.body.contains("next")
+    expect listed(last, "name") == ["Player", "Spare"] and not last.body.contains("next")
     expect listed(installer.get("/devices?sort=modes.height&limit=1"), "name") == ["Laptop"]
   })
 }
 
 test "a device that moves behind a sorted page is on no page, until the list is started again" {
   with_server(() => {
-    installer = main.log_in("installer")
-    _ = main.set_up_lecture_hall(installer)
+    venue = venues.lecture_hall()
+    installer = venue.installer
     path = "/devices?sort=max_pixel_clock_khz"
     first = installer.get("{path}&limit=1")
     expect listed(first, "name") == ["Lectern"]
 
-    wall = main.with_key(main.request_key(installer, 2))
-    _ = wall.put("/capabilities", main.capabilities(["3840x2160@60", "1920x1080@60"], 100_000))
+    _ = main.register(venue.device(wall_id), ["3840x2160@60", "1920x1080@60"], 100_000)
     last = installer.get("{path}&limit=1&after={first.text_at("next")}")
     expect listed(last, "name") == ["Stage"] and not last.body.contains("next")
     expect listed(installer.get(path), "name") == ["Wall", "Lectern", "Stage"]
@@ -109,8 +108,7 @@ test "a device that moves behind a sorted page is on no page, until the list is 
 
 test "a sort by the modes counts as one of the 20 mentions" {
   with_server(() => {
-    installer = main.log_in("installer")
-    _ = main.set_up_lecture_hall(installer)
+    installer = venues.lecture_hall().installer
     twenty = "/devices?filter={mentions_of_modes(20).percent_encode()}"
     expect listed(installer.get("{twenty}&sort=name"), "name") == ["Lectern", "Stage", "Wall"]
     expect installer.get("{twenty}&sort=modes.width").status() == 400
@@ -226,8 +224,7 @@ const filter_paths: [Str] = ["/devices?", "/pairings?source_", "/pairings?monito
 
 test "a misspelt kind is refused, and other tests of text aren't" {
   with_server(() => {
-    installer = main.log_in("installer")
-    _ = main.set_up_lecture_hall(installer)
+    installer = venues.lecture_hall().installer
     _ = main.save_search(installer, "mine", "id = 1")
     for filter in [
       `kind = "Monitor"`,
@@ -264,8 +261,7 @@ test "a misspelt kind is reported before an unknown field, and that before compa
 
 test "a misspelt kind that an older build saved is refused when it's run, and can be put right" {
   with_server(() => {
-    installer = main.log_in("installer")
-    _ = main.set_up_lecture_hall(installer)
+    installer = venues.lecture_hall().installer
     filter = `kind = "screen"`
     for name in ["screens", "spare"] {
       main.run_sql(["insert into saved_search select id, {name}, {filter} from st_member"])

@@ -4,28 +4,29 @@ import sim
 import tasks
 import server/scenarios { Reply, TestClient, kill, start }
 import ./drawn
-import ./feeds { Venue, add_feed, lectern_id, plain_feed, projector_id, stage_id, wall_id }
+import ./feeds { add_feed, plain_feed }
 import ./main { feed_body, register, summary, with_server }
+import ./venues { Venue, backdrop_id, mixer_id, projector_id, prompter_id }
 
 with scenarios
 
-const laptop_id = 5
+const camera_id = 5
 
 fn hall() -> Text {
-  feed_body("Hall", stage_id, [(wall_id, 297_000), (projector_id, none)], 340_000)
+  feed_body("Hall", mixer_id, [(backdrop_id, 297_000), (projector_id, none)], 340_000)
 }
 
 fn gala() -> Text {
-  feed_body("Gala", laptop_id, [(lectern_id, none), (projector_id, none)])
+  feed_body("Gala", camera_id, [(prompter_id, none), (projector_id, none)])
 }
 
-fn talk() -> Text { plain_feed("Talk", [wall_id]) }
+fn talk() -> Text { plain_feed("Talk", [backdrop_id]) }
 
-// The usual venue with a second source, and feed 1, which is made as Hall.
+// The theatre with a second source, and feed 1, which is made as Hall.
 fn set_up() -> Venue {
-  venue = feeds.set_up()
-  laptop = main.add_device(venue.installer, "Laptop", "source")
-  _ = register(laptop, ["1920x1080@60", "1280x800@60"], 165_000, true)
+  var venue = venues.theatre()
+  camera = venue.add(camera_id, "Camera", "source")
+  _ = register(camera, ["1920x1080@60", "1280x800@60"], 165_000, true)
   _ = add_feed(venue.installer, hall())
   venue
 }
@@ -98,9 +99,9 @@ test "a replacement that changes nothing, or is refused, doesn't count" {
     installer = set_up().installer
     as_hall = shown(installer)
     _ = replace_with(installer, gala())
-    with_ceilings = feed_body("Gala", laptop_id, [(lectern_id, 7), (projector_id, 7)], 7)
+    with_ceilings = feed_body("Gala", camera_id, [(prompter_id, 7), (projector_id, 7)], 7)
     _ = replace_with(installer, with_ceilings.replace(":7", ":null"))
-    no_cable = feed_body("Gala", laptop_id, [(lectern_id, 0), (projector_id, none)])
+    no_cable = feed_body("Gala", camera_id, [(prompter_id, 0), (projector_id, none)])
     expect installer.put("/feeds/1", no_cable).status() == 400
 
     _ = add_feed(installer, talk())
@@ -114,13 +115,13 @@ test "a change to any one part counts, even to the monitors' order" {
     installer = set_up().installer
     as_hall = shown(installer)
     changed = [
-      feed_body("Hall", stage_id, [(projector_id, none), (wall_id, 297_000)], 340_000),
-      feed_body("hall", stage_id, [(wall_id, 297_000), (projector_id, none)], 340_000),
-      feed_body("Hall", laptop_id, [(wall_id, 297_000), (projector_id, none)], 340_000),
-      feed_body("Hall", stage_id, [(wall_id, 297_000), (projector_id, none)]),
-      feed_body("Hall", stage_id, [(wall_id, 297_001), (projector_id, none)], 340_000),
-      feed_body("Hall", stage_id, [(wall_id, 297_000), (lectern_id, none)], 340_000),
-      feed_body("Hall", stage_id, [(wall_id, 297_000)], 340_000),
+      feed_body("Hall", mixer_id, [(projector_id, none), (backdrop_id, 297_000)], 340_000),
+      feed_body("hall", mixer_id, [(backdrop_id, 297_000), (projector_id, none)], 340_000),
+      feed_body("Hall", camera_id, [(backdrop_id, 297_000), (projector_id, none)], 340_000),
+      feed_body("Hall", mixer_id, [(backdrop_id, 297_000), (projector_id, none)]),
+      feed_body("Hall", mixer_id, [(backdrop_id, 297_001), (projector_id, none)], 340_000),
+      feed_body("Hall", mixer_id, [(backdrop_id, 297_000), (prompter_id, none)], 340_000),
+      feed_body("Hall", mixer_id, [(backdrop_id, 297_000)], 340_000),
     ]
     for body in changed {
       expect replace_with(installer, body).body != as_hall
@@ -131,13 +132,11 @@ test "a change to any one part counts, even to the monitors' order" {
 
 test "a patch that's put back has its results from the sets as they are now" {
   with_server(() => {
-    installer = set_up().installer
-    _ = replace_with(installer, gala())
-    projector = main.with_key(main.request_key(installer, projector_id))
-    only_720p = main.capabilities(["1280x720@60"], 165_000, true)
-    expect projector.put("/capabilities", only_720p).status() == 204
+    venue = set_up()
+    _ = replace_with(venue.installer, gala())
+    expect register(venue.device(projector_id), ["1280x720@60"], 165_000, true).status() == 204
 
-    back = undo(installer)
+    back = undo(venue.installer)
     expect back.text_at("name") == "Hall" and summary(back) == "1280x720@60 standard 74250"
   })
 }
@@ -159,10 +158,10 @@ test "an undo is refused while another feed has the earlier name" {
     installer = set_up().installer
     as_hall = shown(installer)
     _ = replace_with(installer, gala())
-    _ = add_feed(installer, plain_feed("Hall", [lectern_id]))
+    _ = add_feed(installer, plain_feed("Hall", [prompter_id]))
     expect refusal(installer) == "name_taken"
 
-    expect installer.put("/feeds/2", plain_feed("Foyer", [lectern_id])).status() == 204
+    expect installer.put("/feeds/2", plain_feed("Foyer", [prompter_id])).status() == 204
     foyer = shown(installer, 2)
     expect undo(installer).body == as_hall
     expect shown(installer, 2) == foyer
@@ -171,23 +170,23 @@ test "an undo is refused while another feed has the earlier name" {
 
 test "a device that's only in an earlier patch can be removed, and no undo brings it back" {
   (id, name, kind) = each(
-    (stage_id, "Stage", "source"),
-    (wall_id, "Wall", "monitor"),
+    (mixer_id, "Mixer", "source"),
+    (backdrop_id, "Backdrop", "monitor"),
     (projector_id, "Projector", "monitor"),
   )
   with_server(() => {
     installer = set_up().installer
-    as_side = replace_with(installer, feed_body("Side", laptop_id, [(lectern_id, none)])).body
+    as_side = replace_with(installer, feed_body("Side", camera_id, [(prompter_id, none)])).body
     expect installer.delete("/devices/{id}").status() == 204
     expect refusal(installer) == "device_removed"
     expect try_undo(installer).text_at("error") == "the earlier patch's device {id} was removed"
 
     // A new device of that name is another device, and freeing the feed's name wouldn't help.
     expect main.enroll(installer, name, kind).status() == 201
-    _ = add_feed(installer, feed_body("Hall", laptop_id, [(lectern_id, none)]))
+    _ = add_feed(installer, feed_body("Hall", camera_id, [(prompter_id, none)]))
     expect refusal(installer) == "device_removed"
 
-    _ = replace_with(installer, feed_body("Bar", laptop_id, [(lectern_id, 1)]))
+    _ = replace_with(installer, feed_body("Bar", camera_id, [(prompter_id, 1)]))
     expect undo(installer).body == as_side
   })
 }
@@ -197,11 +196,11 @@ test "an undo changes which devices can be removed" {
     installer = set_up().installer
     _ = replace_with(installer, gala())
     _ = undo(installer)
-    for id in [stage_id, wall_id] {
+    for id in [mixer_id, backdrop_id] {
       expect installer.delete("/devices/{id}").text_at("code") == "in_feed"
     }
 
-    for id in [laptop_id, lectern_id] { expect installer.delete("/devices/{id}").status() == 204 }
+    for id in [camera_id, prompter_id] { expect installer.delete("/devices/{id}").status() == 204 }
   })
 }
 
@@ -226,10 +225,11 @@ test "an unknown feed can't be undone, and nor can one that has been removed" {
 
 test "only the installer may undo" {
   with_server(() => {
-    Venue { installer, stage, .. } = set_up()
+    venue = set_up()
+    installer = venue.installer
     as_gala = replace_with(installer, gala()).body
     expect try_undo(main.add_technician(installer, "ann")).status() == 403
-    expect try_undo(stage.client).status() == 401
+    expect try_undo(venue.device(mixer_id).client).status() == 401
     expect shown(installer) == as_gala
   })
 }
@@ -270,7 +270,7 @@ test "an undo comes before a replacement or after it" (_seed: sim.Seed) {
 }
 
 test "a device is put back in a feed or is removed, and never both" (_seed: sim.Seed) {
-  id = each(stage_id, wall_id)
+  id = each(mixer_id, backdrop_id)
   with_server(() => {
     installer = set_up().installer
     as_hall = shown(installer)
@@ -379,10 +379,10 @@ fn draw_change(edit rng: Rng, patch: Patch) -> Patch {
   names: [Str] = ["Hall", "Gala", `O'Neil "2" \ 字`]
   match rng.below(6) {
     0 | 1 => Patch { ..patch, name: drawn.pick(edit rng, names) }
-    2 => Patch { ..patch, source_id: drawn.pick(edit rng, [stage_id, laptop_id]) }
+    2 => Patch { ..patch, source_id: drawn.pick(edit rng, [mixer_id, camera_id]) }
     3 => Patch { ..patch, splitter: drawn.pick(edit rng, ceilings) }
     4 => {
-      ids = rng.sample([wall_id, projector_id, lectern_id], 1 + rng.below(3))
+      ids = rng.sample([backdrop_id, projector_id, prompter_id], 1 + rng.below(3))
       Patch { ..patch, monitors: ids.map(id => (id, drawn.pick(edit rng, ceilings))) }
     }
     else => patch
@@ -396,12 +396,12 @@ test "through drawn replacements, undos and removals, two feeds follow the model
     installer = set_up().installer
     first = Patch {
       name: "Hall",
-      source_id: stage_id,
+      source_id: mixer_id,
       splitter: 340_000,
-      monitors: [(wall_id, 297_000), (projector_id, none)],
+      monitors: [(backdrop_id, 297_000), (projector_id, none)],
     }
 
-    second = Patch { ..first, name: "Gala", monitors: [(lectern_id, none)] }
+    second = Patch { ..first, name: "Gala", monitors: [(prompter_id, none)] }
     _ = add_feed(installer, second.body())
     var model = Model { histories: [[first], [second]] }
     for _ in 0..80 {
