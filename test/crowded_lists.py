@@ -11,7 +11,7 @@ import urllib.error
 import urllib.parse
 from concurrent.futures import ThreadPoolExecutor
 
-from venue import EACH_KIND, FEEDS, MODES, MONITORS_PER_FEED, PASSWORD, call, run_sql, running_server
+from venue import LONGEST_SET, PASSWORD, call, fill_venue, give_every_device, running_server
 
 EVERY_LIST = ["/feeds?below=9000x9000", "/pairings?below=1x1", "/pairings", "/devices?sort=modes.width", "/searches"]
 TECHNICIANS = 4
@@ -47,27 +47,6 @@ class Relay:
             while sent < len(chunk) and time.monotonic() < self.trickle_until:
                 sent += target.send(chunk[sent:sent + 1])
             target.sendall(chunk[sent:])
-
-
-def fill_venue():
-    run_sql(f"""
-        insert into device (name, kind)
-        select kind || ' ' || n, kind
-        from unnest(array['source', 'monitor']) kind, generate_series(1, {EACH_KIND}) n;
-        insert into capability_set select id, '{json.dumps(MODES)}', true, 600000, now() from device;
-        insert into feed (name, source_id) select name, id from device where kind = 'source' limit {FEEDS};
-        insert into feed_monitor
-        select feed.id, row_number() over (partition by feed.id) - 1, monitor.id
-        from feed, lateral (
-          select id from device where kind = 'monitor' order by hashtext(feed.name || name) limit {MONITORS_PER_FEED}
-        ) monitor;
-        analyze device, capability_set, feed, feed_monitor""")
-
-
-def give_longest_clocks():
-    top = 2**63 - 1
-    modes = [{**mode, "pixel_clock_khz": top, "reduced_pixel_clock_khz": top} for mode in MODES]
-    run_sql(f"update capability_set set modes = '{json.dumps(modes)}', max_pixel_clock_khz = {top}")
 
 
 def add_technician(installer, name):
@@ -109,5 +88,5 @@ with running_server(DATABASE_URL=relay.url) as session:
 with running_server() as session:
     crowd = [add_technician(session, f"technician {n}") for n in range(TECHNICIANS)]
     check_crowd(crowd, ["/feeds"] * int(sys.argv[1] if len(sys.argv) > 1 else 36))
-    give_longest_clocks()
+    give_every_device(LONGEST_SET)
     check_crowd(crowd, EVERY_LIST * 5)

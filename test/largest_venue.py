@@ -1,16 +1,20 @@
 #!/usr/bin/env python3
 """Runs the built server with the largest venue that it allows: 2,000 sources and 2,000 monitors,
 each with 256 modes, which it tries without clocks and then with the longest that can be given. Some
-enroll and register over HTTP, all at once, and the rest are copies. It also has 2,000 feeds of 64
-monitors, which are made in the same two ways."""
+enroll and register over HTTP, all at once, and the rest are added by SQL. It also has 2,000 feeds of
+64 monitors, which are made in the same two ways."""
 import time
 import urllib.parse
+from collections import namedtuple
 from concurrent.futures import ThreadPoolExecutor
 
-from venue import EACH_KIND, FEEDS, MODES, MONITORS_PER_FEED, PASSWORD, call, run_sql, running_server
+from venue import LONGEST_SET, MODES, MONITORS_PER_FEED, PASSWORD, PLAIN_SET, TOP_KHZ
+from venue import call, fill_venue, give_every_device, running_server
 
 OVER_HTTP = 50
-CAPABILITIES = {"modes": MODES, "accepts_reduced_blanking": True, "max_pixel_clock_khz": 600000}
+SLOW_KHZ = 100000
+
+Device = namedtuple("Device", ["id", "key"])
 
 
 def timed_get(token, path, **query):
@@ -20,53 +24,55 @@ def timed_get(token, path, **query):
     return reply
 
 
-def fill_venue(token):
-    keys = []
-    for kind in ["source", "monitor"]:
-        for i in range(OVER_HTTP):
-            device = call("POST", "/devices", token, {"name": f"{kind} {i}", "kind": kind})
-            keys.append(call("POST", f"/devices/{device['id']}/key", token, {"password": PASSWORD})["key"])
-
-    # As when the venue's power comes on.
-    with ThreadPoolExecutor(len(keys)) as pool:
-        list(pool.map(lambda key: call("PUT", "/capabilities", key, CAPABILITIES), keys * 3))
-
-    copies = f"""
-        insert into device (name, kind)
-        select kind || ' ' || n, kind
-        from unnest(array['source', 'monitor']) kind, generate_series({OVER_HTTP}, {EACH_KIND - 1}) n;
-        insert into capability_set
-        select id, modes, accepts_reduced_blanking, max_pixel_clock_khz, registered_at
-        from device, capability_set where device_id = 1 and id > {len(keys)};
-        analyze device, capability_set"""
-    run_sql(copies)
-    return keys
+def enroll(token, name, kind):
+    device_id = call("POST", "/devices", token, {"name": name, "kind": kind})["id"]
+    return Device(device_id, call("POST", f"/devices/{device_id}/key", token, {"password": PASSWORD})["key"])
 
 
-def fill_feeds(token):
-    """Feed n has the nth source, and the nth run of 64 monitors, so a page reaches every monitor."""
-    def new_feed(n):
-        monitors = [{"monitor_id": OVER_HTTP + 1 + (n + i) % OVER_HTTP} for i in range(OVER_HTTP)]
-        return {"name": f"feed {n}", "source_id": 1, "monitors": monitors}
+def register(token, device, capabilities):
+    """The device has to be shown with the whole set."""
+    call("PUT", "/capabilities", device.key, capabilities)
+    shown = call("GET", f"/devices/{device.id}", token)
+    assert {field: shown[field] for field in capabilities} == capabilities
+
+
+def register_at_once(token, devices):
+    """As when the venue's power comes on."""
+    with ThreadPoolExecutor(len(devices)) as pool:
+        list(pool.map(lambda device: register(token, device, PLAIN_SET), devices * 3))
+
+
+def add_feeds_at_once(token, source, monitors):
+    def add_feed(n):
+        outputs = [{"monitor_id": monitor.id} for monitor in monitors[n:] + monitors[:n]]
+        call("POST", "/feeds", token, {"name": f"feed {n}", "source_id": source.id, "monitors": outputs})
 
     with ThreadPoolExecutor(8) as pool:
-        list(pool.map(lambda n: call("POST", "/feeds", token, new_feed(n)), range(OVER_HTTP)))
+        list(pool.map(add_feed, range(OVER_HTTP)))
 
-    copies = f"""
-        insert into feed (name, source_id) select n, 1 from generate_series({OVER_HTTP}, {FEEDS - 1}) n;
-        create temporary table numbered as
-        select id, kind, row_number() over (partition by kind order by id) - 1 as n from device
-        union all select id, 'feed', row_number() over (order by id) - 1 from feed;
-        update feed set source_id = source.id from numbered own join numbered source using (n)
-        where own.kind = 'feed' and own.id = feed.id and source.kind = 'source';
-        delete from feed_monitor;
-        insert into feed_monitor
-        select own.id, place, monitor.id
-        from numbered own, generate_series(0, {MONITORS_PER_FEED - 1}) place, numbered monitor
-        where own.kind = 'feed' and monitor.kind = 'monitor'
-          and monitor.n = (own.n * {MONITORS_PER_FEED} + place) % {EACH_KIND};
-        analyze feed, feed_monitor"""
-    run_sql(copies)
+
+def check_searches(token):
+    assert timed_get(token, "/devices", filter="modes.refresh_hz >= 60")["items"] == []
+    assert len(timed_get(token, "/devices", sort="-modes.width")["items"]) == 100
+    assert len(timed_get(token, "/pairings", monitor_filter="modes.width = 3040")["items"]) == 1000
+
+
+def check_pairings_with_calculated_clocks(token, source, monitor):
+    """One other monitor has a ceiling of SLOW_KHZ, so each of the 50 sources in a request has one
+    pairing below the target."""
+    assert timed_get(token, f"/pairings/{source.id}/{monitor.id}")["result"]["mode"] == MODES[-1]
+    page = timed_get(token, "/pairings", below="3040x1000")
+    assert [item["source"]["id"] for item in page["items"]] == list(range(1, 51))
+    assert all(item["result"]["pixel_clock_khz"] <= SLOW_KHZ for item in page["items"])
+    assert len(timed_get(token, "/pairings", below="3040x1000", after=page["next"])["items"]) == 49
+
+
+def check_pairings_with_given_clocks(token, source, monitor):
+    """One other monitor's ceiling is below every clock."""
+    result = timed_get(token, f"/pairings/{source.id}/{monitor.id}")["result"]
+    assert (result["mode"], result["pixel_clock_khz"]) == (MODES[-1], TOP_KHZ - 1)
+    page = timed_get(token, "/pairings", below="3040x1000")
+    assert [item["result"]["reason"] for item in page["items"]] == ["over_ceiling"] * 50
 
 
 def check_feeds(token, slow_monitor_id):
@@ -94,14 +100,13 @@ def check_feeds(token, slow_monitor_id):
 def check_undo(token):
     """Many feeds swap two of the longest patches at once, as when a show ends."""
     feeds = call("GET", "/feeds", token)["items"]
-    top = 2**63 - 1
 
     def repatch(feed, mark):
-        monitors = [{"monitor_id": each["monitor_id"], "max_pixel_clock_khz": top} for each in feed["monitors"]]
+        monitors = [{"monitor_id": each["monitor_id"], "max_pixel_clock_khz": TOP_KHZ} for each in feed["monitors"]]
         call("PUT", f"/feeds/{feed['id']}", token, {
             "name": str(feed["id"]).ljust(100, mark),
             "source_id": feed["source_id"],
-            "max_pixel_clock_khz": top,
+            "max_pixel_clock_khz": TOP_KHZ,
             "monitors": monitors[::-1] if mark == "🎭" else monitors})
 
     def for_every_feed(label, step):
@@ -118,46 +123,23 @@ def check_undo(token):
         assert for_every_feed("undos", lambda feed: call("POST", f"/feeds/{feed['id']}/undo", token)) == expected
 
 
-def check(token, keys):
-    assert len(timed_get(token, "/devices/1")["modes"]) == 256
-    assert timed_get(token, f"/pairings/1/{OVER_HTTP + 1}")["result"]["mode"] == MODES[-1]
-    assert timed_get(token, "/devices", filter="modes.refresh_hz >= 60")["items"] == []
-    assert len(timed_get(token, "/devices", sort="-modes.width")["items"]) == 100
-    assert len(timed_get(token, "/pairings", monitor_filter="modes.width = 3040")["items"]) == 1000
-
-    # One monitor falls back, so each of the 50 sources in a request has one pairing below the target.
-    call("PUT", "/capabilities", keys[-1], {**CAPABILITIES, "max_pixel_clock_khz": 100000})
-    page = timed_get(token, "/pairings", below="3040x1000")
-    assert [item["source"]["id"] for item in page["items"]] == list(range(1, 51))
-    assert all(item["result"]["pixel_clock_khz"] <= 100000 for item in page["items"])
-    assert len(timed_get(token, "/pairings", below="3040x1000", after=page["next"])["items"]) == 49
-
-
-def check_with_clocks(token, keys):
-    top = 2**63 - 1
-    modes = [{**mode, "pixel_clock_khz": top, "reduced_pixel_clock_khz": top - 1} for mode in MODES]
-    capabilities = {**CAPABILITIES, "modes": modes, "max_pixel_clock_khz": top}
-    call("PUT", "/capabilities", keys[0], capabilities)
-    copies = """
-        update capability_set set (modes, max_pixel_clock_khz) =
-          (select modes, max_pixel_clock_khz from capability_set where device_id = 1)"""
-    run_sql(copies)
-
-    assert timed_get(token, "/devices/1")["modes"] == modes
-    result = timed_get(token, f"/pairings/1/{OVER_HTTP + 1}")["result"]
-    assert (result["mode"], result["pixel_clock_khz"]) == (MODES[-1], top - 1)
-    assert timed_get(token, "/devices", filter="modes.refresh_hz >= 60")["items"] == []
-
-    call("PUT", "/capabilities", keys[-1], {**capabilities, "max_pixel_clock_khz": top - 2})
-    page = timed_get(token, "/pairings", below="3040x1000")
-    assert [item["result"]["reason"] for item in page["items"]] == ["over_ceiling"] * 50
-
-
 with running_server() as session:
-    device_keys = fill_venue(session)
-    fill_feeds(session)
-    check(session, device_keys)
-    check_feeds(session, len(device_keys))
-    check_with_clocks(session, device_keys)
-    check_feeds(session, len(device_keys))
+    sources = [enroll(session, f"source {n}", "source") for n in range(OVER_HTTP)]
+    monitors = [enroll(session, f"monitor {n}", "monitor") for n in range(OVER_HTTP)]
+    slow_monitor = monitors[-1]
+    register_at_once(session, sources + monitors)
+    add_feeds_at_once(session, sources[0], monitors)
+    fill_venue()
+    check_searches(session)
+
+    register(session, slow_monitor, {**PLAIN_SET, "max_pixel_clock_khz": SLOW_KHZ})
+    check_pairings_with_calculated_clocks(session, sources[0], monitors[0])
+    check_feeds(session, slow_monitor.id)
+
+    give_every_device(LONGEST_SET)
+    check_searches(session)
+
+    register(session, slow_monitor, {**LONGEST_SET, "max_pixel_clock_khz": TOP_KHZ - 2})
+    check_pairings_with_given_clocks(session, sources[0], monitors[0])
+    check_feeds(session, slow_monitor.id)
     check_undo(session)

@@ -1,4 +1,4 @@
-"""What the scripts share: the largest venue's size, and ways to run and call the built server."""
+"""What the scripts share: ways to run and call the built server, and the largest venue it allows."""
 import contextlib
 import json
 import os
@@ -14,6 +14,14 @@ MONITORS_PER_FEED = 64
 
 # Each mode is better than the last, which is the most work for the negotiation.
 MODES = [{"width": 1000 + 8 * i, "height": 1000, "refresh_hz": 59.94} for i in range(256)]
+PLAIN_SET = {"modes": MODES, "accepts_reduced_blanking": True, "max_pixel_clock_khz": 600000}
+
+# Its clocks have the most digits, so it's the most work to read.
+TOP_KHZ = 2**63 - 1
+LONGEST_SET = {
+    "modes": [{**mode, "pixel_clock_khz": TOP_KHZ, "reduced_pixel_clock_khz": TOP_KHZ - 1} for mode in MODES],
+    "accepts_reduced_blanking": True,
+    "max_pixel_clock_khz": TOP_KHZ}
 
 
 def call(method, path, token=None, body=None):
@@ -51,3 +59,39 @@ def running_server(**settings):
     finally:
         server.terminate()
         server.wait()
+
+
+def fill_venue():
+    """Adds devices and feeds up to the venue's limits, and gives every device PLAIN_SET. Feed n gets
+    the nth source, and the nth run of 64 monitors, so a page of feeds reaches every monitor."""
+    run_sql(f"""
+        insert into device (name, kind)
+        select wanted || ' ' || n, wanted
+        from unnest(array['source', 'monitor']) wanted,
+          generate_series((select count(*) from device where kind = wanted), {EACH_KIND - 1}) n;
+        insert into feed (name, source_id)
+        select 'feed ' || n, (select min(id) from device where kind = 'source')
+        from generate_series((select count(*) from feed), {FEEDS - 1}) n;
+        create temporary table numbered as
+        select id, kind, row_number() over (partition by kind order by id) - 1 as n from device
+        union all select id, 'feed', row_number() over (order by id) - 1 from feed;
+        update feed set source_id = source.id from numbered own join numbered source using (n)
+        where own.kind = 'feed' and own.id = feed.id and source.kind = 'source';
+        delete from feed_monitor;
+        insert into feed_monitor
+        select own.id, place, monitor.id
+        from numbered own, generate_series(0, {MONITORS_PER_FEED - 1}) place, numbered monitor
+        where own.kind = 'feed' and monitor.kind = 'monitor'
+          and monitor.n = (own.n * {MONITORS_PER_FEED} + place) % {EACH_KIND};
+        analyze device, feed, feed_monitor""")
+    give_every_device(PLAIN_SET)
+
+
+def give_every_device(capabilities):
+    run_sql(f"""
+        truncate capability_set;
+        insert into capability_set
+        select id, '{json.dumps(capabilities["modes"])}', {capabilities["accepts_reduced_blanking"]},
+          {capabilities["max_pixel_clock_khz"]}, now()
+        from device;
+        analyze capability_set""")
