@@ -205,7 +205,8 @@ test "no feed is lost between the requests that a full venue needs" {
 }
 
 // ## Against a plain answer
-// It's written from the ticket, and shares only the calculated clock with the server.
+// It follows what README.md says of a feed's mode, and shares only the calculated clock with the
+// server.
 
 data DrawnFeed { source: Device, splitter: Int?, outputs: List<(Device, Int?)> }
 

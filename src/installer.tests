@@ -97,7 +97,7 @@ test "old settings add nobody, even once the person whom they name has been remo
   })
 }
 
-// A build from before this rule added an installer, and left the earlier ones as they were.
+// Before installers could be replaced, a build added one and left the earlier ones as they were.
 fn add_installer_as_older_build(name: Str) {
   _ = main.add_technician(log_in("ann"), name)
   main.run_sql(["update st_member set role = 1 where name = {name}"])

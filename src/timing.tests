@@ -74,7 +74,7 @@ test sync_lines {
   1280, 768  => 7
   4096, 2160 => 10
   1080, 1920 => 10
-  1360, 768  => 10  // It's only nearly 16:9. See the first question in NOTES.md.
+  1360, 768  => 10  // It's only nearly 16:9, so it counts as a custom ratio.
 }
 
 test "television formats have the clocks that CTA-861 gives" {

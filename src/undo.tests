@@ -321,15 +321,16 @@ test "whatever fails, a feed and its earlier patch change places or both stay" {
 }
 
 // ## Against a plain model
-// It's written from the ticket, and keeps each feed's whole history.
+// It follows the rules for undo in README.md and NOTES.md. Unlike the server, it keeps each feed's
+// whole history.
 
-data Patch { name: Text, source_id: Int, splitter: Int?, monitors: List<(Int, Int?)> }
+data PlainPatch { name: Text, source_id: Int, splitter: Int?, monitors: List<(Int, Int?)> }
 
-fn Patch.body(self) -> Text { feed_body(@name, @source_id, @monitors, @splitter) }
+fn PlainPatch.body(self) -> Text { feed_body(@name, @source_id, @monitors, @splitter) }
 
-fn Patch.device_ids(self) -> List<Int> { [@source_id] + @monitors.map(output => output.0) }
+fn PlainPatch.device_ids(self) -> List<Int> { [@source_id] + @monitors.map(output => output.0) }
 
-fn Patch.check_shown(self, page: Reply, at: Str) {
+fn PlainPatch.check_shown(self, page: Reply, at: Str) {
   expect page.text_at("{at}.name") == @name and page.int_at("{at}.source_id") == @source_id
   expect page.json_at("{at}.max_pixel_clock_khz") == json.encode(@splitter)
   expect page.int_at("{at}.monitors.size") == @monitors.size
@@ -340,11 +341,11 @@ fn Patch.check_shown(self, page: Reply, at: Str) {
 }
 
 // Feed n has the nth history. Each method returns the status and the code that its request gets.
-data Model { histories: List<List<Patch>>, removed: List<Int> = [] }
+data Model { histories: List<List<PlainPatch>>, removed: List<Int> = [] }
 
-fn Model.patches(self) -> List<Patch> { @histories.filter_map(history => history.last()) }
+fn Model.patches(self) -> List<PlainPatch> { @histories.filter_map(history => history.last()) }
 
-fn Model.put(edit self, index: Int, patch: Patch) -> Text {
+fn Model.put(edit self, index: Int, patch: PlainPatch) -> Text {
   if @removed.any(id => patch.device_ids().has(id)) { return "400" }
   if @patches()[index] == patch { return "204" }
   for i, other in @patches() {
@@ -374,16 +375,16 @@ fn answer(reply: Reply) -> Text {
 }
 
 // It changes one part or none, so that names clash and patches come round again.
-fn draw_change(edit rng: Rng, patch: Patch) -> Patch {
+fn draw_change(edit rng: Rng, patch: PlainPatch) -> PlainPatch {
   ceilings: [Int?] = [none, 1, Int.max_value()]
   names: [Str] = ["Hall", "Gala", `O'Neil "2" \ 字`]
   match rng.below(6) {
-    0 | 1 => Patch { ..patch, name: drawn.pick(edit rng, names) }
-    2 => Patch { ..patch, source_id: drawn.pick(edit rng, [mixer_id, camera_id]) }
-    3 => Patch { ..patch, splitter: drawn.pick(edit rng, ceilings) }
+    0 | 1 => PlainPatch { ..patch, name: drawn.pick(edit rng, names) }
+    2 => PlainPatch { ..patch, source_id: drawn.pick(edit rng, [mixer_id, camera_id]) }
+    3 => PlainPatch { ..patch, splitter: drawn.pick(edit rng, ceilings) }
     4 => {
       ids = rng.sample([backdrop_id, projector_id, prompter_id], 1 + rng.below(3))
-      Patch { ..patch, monitors: ids.map(id => (id, drawn.pick(edit rng, ceilings))) }
+      PlainPatch { ..patch, monitors: ids.map(id => (id, drawn.pick(edit rng, ceilings))) }
     }
     else => patch
   }
@@ -394,14 +395,14 @@ test "through drawn replacements, undos and removals, two feeds follow the model
   with_server(() => {
     var rng = random.new(seed)
     installer = set_up().installer
-    first = Patch {
+    first = PlainPatch {
       name: "Hall",
       source_id: mixer_id,
       splitter: 340_000,
       monitors: [(backdrop_id, 297_000), (projector_id, none)],
     }
 
-    second = Patch { ..first, name: "Gala", monitors: [(prompter_id, none)] }
+    second = PlainPatch { ..first, name: "Gala", monitors: [(prompter_id, none)] }
     _ = add_feed(installer, second.body())
     var model = Model { histories: [[first], [second]] }
     for _ in 0..80 {
