@@ -151,6 +151,7 @@ pub proof fn heeds_every_entry(
 
 // ## The steps of a choice
 // splitter.negotiate takes the same ones, and differs in how it finds its limits and its clocks.
+// Without `inline`, the longest list of pairings is about 15% slower.
 
 // The lowest ceiling at each end, and whether every device accepts reduced blanking.
 pub data Limits { source_khz: Kilohertz, monitor_khz: Kilohertz, may_reduce: Bool }
@@ -158,7 +159,7 @@ pub data Limits { source_khz: Kilohertz, monitor_khz: Kilohertz, may_reduce: Boo
 // Returns the mode with the most preferred blanking that fits. Reduced blanking is the slower of
 // the two for most modes, but not for the narrowest, so standard blanking may fit where it doesn't.
 // `clock_khz` returns none if some device doesn't offer the mode.
-pub fn Limits.fit(self, mode: Mode, clock_khz: fn(Blanking) -> Int?) -> Signal? {
+pub inline fn Limits.fit(self, mode: Mode, clock_khz: fn(Blanking) -> Int?) -> Signal? {
   if @may_reduce and @fit_blanking(mode, :reduced, try clock_khz(:reduced)) is some(signal) {
     return signal
   }
@@ -166,13 +167,18 @@ pub fn Limits.fit(self, mode: Mode, clock_khz: fn(Blanking) -> Int?) -> Signal? 
   @fit_blanking(mode, :standard, try clock_khz(:standard))
 }
 
-fn Limits.fit_blanking(self, mode: Mode, blanking: Blanking, pixel_clock_khz: Int) -> Signal? {
+inline fn Limits.fit_blanking(
+  self,
+  mode: Mode,
+  blanking: Blanking,
+  pixel_clock_khz: Int,
+) -> Signal? {
   if pixel_clock_khz > min(@source_khz, @monitor_khz) { return none }
   Signal { mode, blanking, pixel_clock_khz }
 }
 
 // Tries each of the source's modes. `signal_for` returns none for one that can't be used.
-pub fn best_signal(source: Offers, signal_for: fn(Mode, GivenClocks) -> Signal?) -> Signal? {
+pub inline fn best_signal(source: Offers, signal_for: fn(Mode, GivenClocks) -> Signal?) -> Signal? {
   claim if result is some(chosen) {
     any mode, given in source.clocks { signal_for(mode, given) == chosen }
   }
