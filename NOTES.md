@@ -31,11 +31,10 @@ These are the ones that neither SPEC.md nor README.md gives.
   Modes match by those three alone, and exactly, so 59.94 Hz and 60 Hz are different.
 - A set has up to 256 modes, and may have none. A mode that's listed more than once counts once. A set
   that's refused leaves the last in place.
-- A pair prefers reduced blanking when both sides accept it. If either doesn't, it's never used, even
-  if they give a reduced clock.
 - A device's given clock for a mode and blanking is the highest in any of its entries. If any entry's
   is too slow or isn't a whole number, the registration gets 400, which names the first such field. A
-  clock above the device's own ceiling is accepted, and doesn't fit.
+  clock above the device's own ceiling is accepted, and doesn't fit. Giving a reduced clock doesn't
+  count as accepting reduced blanking.
 - A calculated clock is CTA-861's for the HD, 4K and 8K television formats and VESA CVT's for the rest,
   including those formats at 48 Hz. With reduced blanking it's CVT-RB's (version 1), where a mode that's
   only nearly of a standard aspect ratio has a custom one's 10-line sync. Every mode is taken to be
@@ -51,7 +50,7 @@ These are the ones that neither SPEC.md nor README.md gives.
 
 ### Feeds
 - A feed has a source and 1 to 64 monitors, none twice, and a device may be in many feeds. A bad value
-  gets 400, which names the field, and a refusal changes nothing. Replacing a feed gets 204.
+  gets 400, which names the field, and a refusal changes nothing.
 - An unknown feed gets 404 before its devices are checked. The source is checked next, then each monitor
   in order, and last whether the name is free.
 - Removing a device that's in a feed gets 409 `in_feed`, which names the feed that was made first, and
@@ -64,9 +63,9 @@ These are the ones that neither SPEC.md nor README.md gives.
   ran beside this one or after it.
 
 ### Repeats
-- A repeat under the same `idempotency-key` does nothing again. One of an undo gets 204. One of
-  `POST /feeds` shows that feed as it is now, or gets 409 `already_done` if it has been removed. Each
-  registration with a new key keeps about 600 bytes for a day.
+- A repeat of `POST /feeds` under the same `idempotency-key` shows that feed as it is now, or gets 409
+  `already_done` if it has been removed. To recognize repeats, the server keeps about 600 bytes for a
+  day for each registration with a new key.
 
 ### Lists
 - "Below a target" means a smaller area, or the same area at a lower refresh. So 3840x2160 at 30 Hz is
@@ -84,8 +83,8 @@ These are the ones that neither SPEC.md nor README.md gives.
   query name, even `limit`.
 
 ### Searches
-- A filter is checked when it's saved, and can then have up to 4,000 characters. A search may mention
-  `modes` up to 20 times. If a request has both a filter and a saved search, a device has to pass both.
+- A filter is checked when it's saved, and can then have up to 4,000 characters. If a request has both
+  a filter and a saved search, a device has to pass both.
 - A filter can't compare one mode with another, so `modes.width < modes.height` gets 400, and so does
   `modes` inside `modes.any(…)`. `modes.any(width < height)` tests each mode by itself.
 - A sort puts a missing value after any other, or before if it's descending. By a field of `modes`,

@@ -7,7 +7,7 @@ import time
 import urllib.error
 import urllib.request
 
-PASSWORD = "a password for this script"
+PASSWORD = "choose a password"  # README.md's examples log in with it.
 EACH_KIND = 2000
 FEEDS = 2000
 MONITORS_PER_FEED = 64
